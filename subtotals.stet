@@ -2,3 +2,56 @@
 // answers each query from the smallest table that can.
 
 pub module
+
+import ./catalog { Catalog }
+import ./core/cube { Cube, Level }
+import ./core/hierarchy { Id, root }
+import ./problem
+
+pub type Dimension = catalog.Dimension
+pub type Problem = problem.Problem
+
+// A call that fails leaves the map as it was.
+pub type SubtotalMap { names: Catalog, cube: Cube }
+
+// Makes an empty map. Other calls name a level without its dimension, so no two levels may have the
+// same name.
+pub fn SubtotalMap.new(dimensions: [Dimension]) -> SubtotalMap fails Problem {
+  names = Catalog.new(dimensions)
+  SubtotalMap { cube: Cube.new(names.level_counts()), names }
+}
+
+// Declares each member of a path, such as ["France", "North", "Lille"], that isn't declared yet. A
+// path starts at the coarsest level, and may stop at any. It never moves a member.
+pub fn SubtotalMap.add_members(edit self, dimension: Str, path: [Str]) fails Problem {
+  levels = @names.levels_of_path(dimension, path)
+  for at in 1..path.size {
+    member = @names.find_member(levels[at], path[at]) else continue
+    parent = @parent_name(levels[at], member)
+    if parent != path[at - 1] {
+      fail Problem.has_other_parent(@names.level_name(levels[at]), path[at], parent)
+    }
+  }
+
+  var parent = root
+  for at, level in levels {
+    if @names.members_of(level).add(path[at]) { @cube.add_member(level, parent) }
+    parent = @names.find_member(level, path[at]) else panic("the member was just added")
+  }
+}
+
+// Lists a level's members, in the order that they were declared.
+pub fn SubtotalMap.members(self, level: Str) -> List<Text> fails Problem {
+  @names.members_of(@names.level(level)).keys()
+}
+
+// Returns the member that this one is under, or none on a dimension's coarsest level.
+pub fn SubtotalMap.parent(self, level: Str, member: Str) -> Str? fails Problem {
+  found = @names.level(level)
+  id = @names.member(found, member)
+  if found.depth == 1 { none } else { @parent_name(found, id) }
+}
+
+fn SubtotalMap.parent_name(self, level: Level, member: Id) -> Str {
+  @names.member_name(level.above(), @cube.parent(level, member))
+}

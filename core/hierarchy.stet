@@ -1,0 +1,31 @@
+// The shape of one dimension: which member is beneath which. Members are only numbers here.
+
+// A member's position among the members of its level.
+pub type Id = u32
+
+// How far down a level is. Depth 0 has just the root, which stands for the whole dimension.
+pub type Depth = Size
+
+pub const root: Id = 0
+
+// `parents[depth][member]` is a member of the level above. The root is its own parent.
+pub type Hierarchy { parents: List<List<Id>> }
+
+pub fn Hierarchy.new(level_count: Size) -> Hierarchy {
+  var parents = List.filled(level_count + 1, List<Id>())
+  parents[0].push(root)
+  Hierarchy { parents }
+}
+
+pub fn Hierarchy.has(self, depth: Depth, member: Id) -> Bool {
+  depth < @parents.size and member < @parents[depth].size
+}
+
+pub fn Hierarchy.parent(self, depth: Depth, member: Id) -> Id { @parents[depth][member] }
+
+// Adds a member, whose id is the next one on its level.
+pub fn Hierarchy.add(edit self, depth: Depth, parent: Id) {
+  require 0 < depth < @parents.size, @has(depth - 1, parent)
+
+  @parents[depth].push(parent)
+}

@@ -1,0 +1,28 @@
+// The reasons why a call can be refused.
+
+pub type Problem =
+  | no_levels(dimension: Text)
+  | repeated_dimension(dimension: Text)
+  | repeated_level(level: Text)
+  | unknown_dimension(dimension: Text)
+  | unknown_level(level: Text)
+  | unknown_member(level: Text, member: Text)
+  | path_too_long(dimension: Text)
+  | has_other_parent(level: Text, member: Text, parent: Text)
+
+Problem is Shown {
+  fn text(self) -> Text {
+    match self {
+      :no_levels(dimension) => "the dimension '{dimension}' has no levels"
+      :repeated_dimension(dimension) => "two dimensions are named '{dimension}'"
+      :repeated_level(level) => "two levels are named '{level}'"
+      :unknown_dimension(dimension) => "there's no dimension named '{dimension}'"
+      :unknown_level(level) => "there's no level named '{level}'"
+      :unknown_member(level, member) => "there's no {level} named '{member}'"
+      :path_too_long(dimension) => "the path has more names than '{dimension}' has levels"
+      :has_other_parent(level, member, parent) => {
+        "the {level} '{member}' is already under '{parent}'"
+      }
+    }
+  }
+}
