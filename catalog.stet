@@ -65,3 +65,14 @@ pub fn Catalog.member(self, level: Level, name: Str) -> Id {
 pub fn Catalog.member_name(self, level: Level, member: Id) -> Str {
   @members_of(level).key_at(member)
 }
+
+// Looks up a detailed key, which names a member of each dimension's finest level.
+pub fn Catalog.key(self, names: [Str]) -> List<Id> {
+  if names.size != @dimensions.size { fail Problem.wrong_key_size(@dimensions.size, names.size) }
+  var key = List<Id>()
+  for index, dimension in @dimensions {
+    key.push(@member(Level { dimension: index, depth: dimension.levels.size }, names[index]))
+  }
+
+  key
+}

@@ -9,6 +9,8 @@ pub type Problem =
   | unknown_member(level: Text, member: Text)
   | path_too_long(dimension: Text)
   | has_other_parent(level: Text, member: Text, parent: Text)
+  | wrong_key_size(expected: Int, found: Int)
+  | amount_out_of_range
 
 Problem is Shown {
   fn text(self) -> Text {
@@ -23,6 +25,10 @@ Problem is Shown {
       :has_other_parent(level, member, parent) => {
         "the {level} '{member}' is already under '{parent}'"
       }
+      :wrong_key_size(expected, found) => {
+        "a key needs {expected.with_noun("member", "members")}, and this one has {found}"
+      }
+      :amount_out_of_range => "the entry's amount wouldn't fit in 64 bits"
     }
   }
 }

@@ -55,3 +55,29 @@ pub fn SubtotalMap.parent(self, level: Str, member: Str) -> Str? fails Problem {
 fn SubtotalMap.parent_name(self, level: Level, member: Id) -> Str {
   @names.member_name(level.above(), @cube.parent(level, member))
 }
+
+pub fn SubtotalMap.entry_count(self) -> Size { @cube.entry_count() }
+
+// Returns the amount under a key, if it has an entry. A key names a member of each dimension's
+// finest level, in the order that the dimensions were declared, as in ["Lille", "Jan 1"].
+pub fn SubtotalMap.get(self, key: [Str]) -> Int? fails Problem { @cube.get(@names.key(key)) }
+
+// Stores an amount under a key, in place of any that's there. An amount of 0 is an entry too.
+pub fn SubtotalMap.set(edit self, key: [Str], amount: Int) fails Problem {
+  @cube.put(@names.key(key), amount)
+}
+
+// Adds to the amount under a key. A key that has no entry gets one.
+pub fn SubtotalMap.add(edit self, key: [Str], amount: Int) fails Problem {
+  ids = @names.key(key)
+  sum = (@cube.get(ids) else 0).checked_add(amount) else fail Problem.amount_out_of_range
+  @cube.put(ids, sum)
+}
+
+// Removes a key's entry and returns its amount, or returns none if it had no entry.
+pub fn SubtotalMap.remove(edit self, key: [Str]) -> ignorable Int? fails Problem {
+  ids = @names.key(key)
+  amount = try @cube.get(ids)
+  @cube.put(ids, none)
+  amount
+}
