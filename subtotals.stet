@@ -3,13 +3,20 @@
 
 pub module
 
+import ./answer
 import ./catalog { Catalog }
-import ./core/cube { Cube, Level }
+import ./core/cube { Cube }
+import ./core/grain { Level }
 import ./core/hierarchy { Id, root }
 import ./problem
 
+pub type Answer = answer.Answer
 pub type Dimension = catalog.Dimension
 pub type Problem = problem.Problem
+pub type Row = answer.Row
+
+// Passes the entries that are beneath any of these members. With no members, it passes none.
+pub data Filter { level: Text, members: List<Text> }
 
 // A call that fails leaves the map as it was.
 pub type SubtotalMap { names: Catalog, cube: Cube }
@@ -80,4 +87,23 @@ pub fn SubtotalMap.remove(edit self, key: [Str]) -> ignorable Int? fails Problem
   amount = try @cube.get(ids)
   @cube.put(ids, none)
   amount
+}
+
+// Totals the entries that pass every filter, in a group for each combination of the members of the
+// levels `by`. With no levels, they're all in one group.
+pub fn SubtotalMap.query(self, by: [Str], filters: [Filter] = []) -> Answer fails Problem {
+  levels = by.map(name => @names.level(name))
+  totals = @cube.query(@cube.grain_of(levels), filters.map(filter => @numbered(filter)))
+  Answer.new(totals.rows.map((group, total) => Row {
+    labels: levels.map(level => {
+      copy @names.member_name(level, @cube.member_at(group, totals.grain, level))
+    }),
+    sum: total.sum,
+    entries: total.entries,
+  }))
+}
+
+fn SubtotalMap.numbered(self, filter: Filter) -> grain.Filter {
+  level = @names.level(filter.level)
+  grain.Filter { level, members: Set.of(filter.members.map(name => @names.member(level, name))) }
 }

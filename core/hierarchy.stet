@@ -23,6 +23,21 @@ pub fn Hierarchy.has(self, depth: Depth, member: Id) -> Bool {
 
 pub fn Hierarchy.parent(self, depth: Depth, member: Id) -> Id { @parents[depth][member] }
 
+// Returns the member at the depth `to` that's above a member at the depth `from`, or is that
+// member.
+pub fn Hierarchy.ancestor(self, member: Id, from: Depth, to: Depth) -> Id {
+  require to <= from
+
+  if to == 0 { return root }
+  var found = member, depth = from
+  while depth > to {
+    found = @parents[depth][found]
+    depth -= 1
+  }
+
+  found
+}
+
 // Adds a member, whose id is the next one on its level.
 pub fn Hierarchy.add(edit self, depth: Depth, parent: Id) {
   require 0 < depth < @parents.size, @has(depth - 1, parent)

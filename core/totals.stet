@@ -1,6 +1,7 @@
 // A table of totals by group. The detailed entries are one too, with an entry in each group.
 
-import ./hierarchy { Id }
+import ./grain { Filter, Grain, lift, passes }
+import ./hierarchy { Hierarchy, Id }
 
 // The sum is wide enough for the 2^32 entries that a Map can hold, whatever their amounts.
 pub data Total { sum: i128, entries: Int }
@@ -13,10 +14,10 @@ pub fn Total.plus(self, other: Total) -> Total {
 
 pub fn Total.negated(self) -> Total { Total { sum: -@sum, entries: -@entries } }
 
-// A group has one member for each dimension.
-pub type Totals { pub readonly rows: Map<List<Id>, Total> }
+// A group has one member for each dimension, at the depth that the grain gives.
+pub type Totals { pub readonly grain: Grain, pub readonly rows: Map<List<Id>, Total> }
 
-pub fn Totals.new() -> Totals { Totals { rows: Map() } }
+pub fn Totals.new(take grain: Grain) -> Totals { Totals { grain, rows: Map() } }
 
 pub fn Totals.of(self, group: [Id]) -> Total { @rows.get(group) else nothing }
 
@@ -26,4 +27,15 @@ pub fn Totals.add(edit self, group: [Id], change: Total) {
   edit total = @rows.get_or_insert(group, nothing)
   total = total.plus(change)
   if total == nothing { @rows.swap_remove(group) }
+}
+
+// Adds each row of a finer table that passes the filters to the group that holds it.
+pub fn Totals.add_all(edit self, hierarchies: [Hierarchy], finer: Totals, filters: [Filter]) {
+  var coarse = List<Id>()
+  for group, total in finer.rows {
+    if passes(hierarchies, group, finer.grain, filters) {
+      lift(hierarchies, group, finer.grain, @grain, edit coarse)
+      @add(coarse, total)
+    }
+  }
 }
