@@ -4,12 +4,16 @@
 // sum is wider than an amount, so that it can't overflow.
 pub data Row { labels: List<Text>, sum: i128, entries: Int }
 
-// The rows are sorted by their labels, byte by byte.
-pub type Answer { pub readonly rows: List<Row> }
+// Describes a kept subtotal, or the detailed entries. Its levels are in the order of their
+// dimensions, and leave out a dimension that's totaled as a whole.
+pub data StoredTable { levels: List<Text>, row_count: Size, is_detailed: Bool }
 
-internal fn Answer.new(take rows: List<Row>) -> Answer {
+// The rows are sorted by their labels, byte by byte. `source` is the table that they came from.
+pub type Answer { pub readonly rows: List<Row>, pub readonly source: StoredTable }
+
+internal fn Answer.new(take rows: List<Row>, take source: StoredTable) -> Answer {
   rows.sort_with((a, b) => a.labels < b.labels)
-  Answer { rows }
+  Answer { rows, source }
 }
 
 // Returns the sum of the group that has these labels, or none if there's no such group.

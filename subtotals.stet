@@ -6,14 +6,16 @@ pub module
 import ./answer
 import ./catalog { Catalog }
 import ./core/cube { Cube }
-import ./core/grain { Level }
+import ./core/grain { Grain, Level }
 import ./core/hierarchy { Id, root }
+import ./core/totals { Totals }
 import ./problem
 
 pub type Answer = answer.Answer
 pub type Dimension = catalog.Dimension
 pub type Problem = problem.Problem
 pub type Row = answer.Row
+pub type StoredTable = answer.StoredTable
 
 // Passes the entries that are beneath any of these members. With no members, it passes none.
 pub data Filter { level: Text, members: List<Text> }
@@ -89,18 +91,53 @@ pub fn SubtotalMap.remove(edit self, key: [Str]) -> ignorable Int? fails Problem
   amount
 }
 
+// Starts to keep the subtotals for a combination of levels, such as ["country", "month"]. Any other
+// dimension is totaled as a whole. Returns false if that table is stored already.
+pub fn SubtotalMap.keep(edit self, levels: [Str]) -> ignorable Bool fails Problem {
+  @cube.keep(@grain_of(levels))
+}
+
+// Stops keeping the subtotals for a combination of levels. Returns false if they weren't kept. The
+// detailed entries are never discarded.
+pub fn SubtotalMap.discard(edit self, levels: [Str]) -> ignorable Bool fails Problem {
+  @cube.discard(@grain_of(levels))
+}
+
+// Lists the subtotals in the order that they were kept, and then the detailed entries.
+pub fn SubtotalMap.tables(self) -> List<StoredTable> {
+  @cube.subtotals.map(subtotal => @describe(subtotal)) + [@describe(@cube.details)]
+}
+
 // Totals the entries that pass every filter, in a group for each combination of the members of the
 // levels `by`. With no levels, they're all in one group.
 pub fn SubtotalMap.query(self, by: [Str], filters: [Filter] = []) -> Answer fails Problem {
   levels = by.map(name => @names.level(name))
-  totals = @cube.query(@cube.grain_of(levels), filters.map(filter => @numbered(filter)))
-  Answer.new(totals.rows.map((group, total) => Row {
-    labels: levels.map(level => {
-      copy @names.member_name(level, @cube.member_at(group, totals.grain, level))
-    }),
+  (totals, source) = @cube.query(@cube.grain_of(levels), filters.map(filter => @numbered(filter)))
+  rows = totals.rows.map((group, total) => Row {
+    labels: levels.map(level => @label(group, totals.grain, level)),
     sum: total.sum,
     entries: total.entries,
-  }))
+  })
+
+  Answer.new(rows, @describe(source))
+}
+
+fn SubtotalMap.grain_of(self, levels: [Str]) -> Grain {
+  @cube.grain_of(levels.map(name => @names.level(name)))
+}
+
+fn SubtotalMap.label(self, group: [Id], group_grain: Grain, level: Level) -> Text {
+  @names.member_name(level, @cube.member_at(group, group_grain, level))
+}
+
+fn SubtotalMap.describe(self, stored: Totals) -> StoredTable {
+  var levels = List<Text>()
+  for dimension, depth in stored.grain {
+    if depth > 0 { levels.push(@names.level_name(Level { dimension, depth })) }
+  }
+
+  is_detailed = stored.grain == @cube.details.grain
+  StoredTable { levels, row_count: stored.rows.size, is_detailed }
 }
 
 fn SubtotalMap.numbered(self, filter: Filter) -> grain.Filter {

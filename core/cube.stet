@@ -1,15 +1,19 @@
 // All that a map holds, apart from its names.
 
-import ./grain { Filter, Grain, Level, member_at, refine }
+import ./grain { Filter, Grain, Level, covers, lift, member_at, refine }
 import ./hierarchy { Hierarchy, Id }
 import ./totals { Total, Totals, nothing }
 
-pub type Cube { hierarchies: List<Hierarchy>, details: Totals }
+pub type Cube {
+  hierarchies: List<Hierarchy>,
+  pub readonly details: Totals,
+  pub readonly subtotals: List<Totals>,
+}
 
 // Makes an empty cube, given the number of levels in each dimension.
 pub fn Cube.new(level_counts: [Size]) -> Cube {
   hierarchies = level_counts.map(count => Hierarchy.new(count))
-  Cube { hierarchies, details: Totals.new(copy level_counts) }
+  Cube { hierarchies, details: Totals.new(copy level_counts), subtotals: [] }
 }
 
 pub fn Cube.parent(self, level: Level, member: Id) -> Id {
@@ -31,7 +35,14 @@ pub fn Cube.get(self, key: [Id]) -> Int? {
 // Stores an amount under a key, or removes the key's entry if the amount is none.
 pub fn Cube.put(edit self, key: [Id], amount: Int?) {
   wanted = if amount is some(sum) { Total { sum, entries: 1 } } else { nothing }
-  @details.add(key, wanted.plus(@details.of(key).negated()))
+  change = wanted.plus(@details.of(key).negated())
+  var group = List<Id>()
+  for edit subtotal in @subtotals {
+    lift(@hierarchies, key, @details.grain, subtotal.grain, edit group)
+    subtotal.add(group, change)
+  }
+
+  @details.add(key, change)
 }
 
 // Returns the coarsest grain that tells apart the members of each of these levels.
@@ -45,9 +56,41 @@ pub fn Cube.member_at(self, group: [Id], grain: Grain, level: Level) -> Id {
   member_at(@hierarchies, group, grain, level)
 }
 
-// Totals the entries that pass every filter, in the groups of a grain.
-pub fn Cube.query(self, grain: Grain, filters: [Filter]) -> Totals {
+// Returns the stored table with the fewest rows that can answer a query. No subtotal has more rows
+// than the details, and of equal subtotals the first is chosen.
+pub fn Cube.source(self, grain: Grain, filters: [Filter]) -> read Totals {
+  var needed = copy grain
+  for filter in filters { refine(edit needed, filter.level) }
+  var best: Size? = none
+  for index, subtotal in @subtotals {
+    if not covers(subtotal.grain, needed) { continue }
+    if best is some(at) and @subtotals[at].rows.size <= subtotal.rows.size { continue }
+    best = index
+  }
+
+  if best is some(at) { @subtotals[at] } else { @details }
+}
+
+// Totals the entries that pass every filter, in the groups of a grain. Also returns the stored
+// table that it read.
+pub fn Cube.query(self, grain: Grain, filters: [Filter]) -> (Totals, read Totals) {
+  source = @source(grain, filters)
   var totals = Totals.new(grain)
-  totals.add_all(@hierarchies, @details, filters)
-  totals
+  totals.add_all(@hierarchies, source, filters)
+  (totals, source)
+}
+
+// Starts to keep a subtotal. Returns false if a table of that grain is stored already.
+pub fn Cube.keep(edit self, grain: Grain) -> Bool {
+  if grain == @details.grain or @subtotals.any(subtotal => subtotal.grain == grain) { return false }
+  (totals, _) = @query(grain, [])
+  @subtotals.push(totals)
+  true
+}
+
+// Stops keeping a subtotal. Returns false if there's none of that grain.
+pub fn Cube.discard(edit self, grain: Grain) -> Bool {
+  at = @subtotals.find_where(subtotal => subtotal.grain == grain) else return false
+  _ = @subtotals.remove(at)
+  true
 }

@@ -13,6 +13,11 @@ pub type Grain = List<Depth>
 // Passes what's beneath any of these members.
 pub data Filter { level: Level, members: Set<Id> }
 
+// Whether a table of the grain `fine` has all the detail that one of the grain `coarse` has.
+pub fn covers(fine: Grain, coarse: Grain) -> Bool {
+  fine.size == coarse.size and every dimension, depth in coarse { depth <= fine[dimension] }
+}
+
 // Makes a grain just fine enough to tell a level's members apart, unless it already is.
 pub fn refine(edit grain: Grain, level: Level) {
   grain[level.dimension] = max(grain[level.dimension], level.depth)
