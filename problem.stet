@@ -9,6 +9,7 @@ pub type Problem =
   | unknown_member(level: Text, member: Text)
   | path_too_long(dimension: Text)
   | has_other_parent(level: Text, member: Text, parent: Text)
+  | no_level_above(level: Text)
   | wrong_key_size(expected: Int, found: Int)
   | amount_out_of_range
 
@@ -25,6 +26,7 @@ Problem is Shown {
       :has_other_parent(level, member, parent) => {
         "the {level} '{member}' is already under '{parent}'"
       }
+      :no_level_above(level) => "there's no level above '{level}'"
       :wrong_key_size(expected, found) => {
         "a key needs {expected.with_noun("member", "members")}, and this one has {found}"
       }

@@ -61,6 +61,15 @@ pub fn SubtotalMap.parent(self, level: Str, member: Str) -> Str? fails Problem {
   if found.depth == 1 { none } else { @parent_name(found, id) }
 }
 
+// Puts a member under another member of the level above. Everything that's beneath it goes along,
+// and so do all their amounts.
+pub fn SubtotalMap.move(edit self, level: Str, member: Str, to: Str) fails Problem {
+  found = @names.level(level)
+  id = @names.member(found, member)
+  if found.depth == 1 { fail Problem.no_level_above(level) }
+  @cube.move(found, id, @names.member(found.above(), to))
+}
+
 fn SubtotalMap.parent_name(self, level: Level, member: Id) -> Str {
   @names.member_name(level.above(), @cube.parent(level, member))
 }

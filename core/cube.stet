@@ -1,8 +1,8 @@
 // All that a map holds, apart from its names.
 
-import ./grain { Filter, Grain, Level, covers, lift, member_at, refine }
+import ./grain { Filter, Grain, Level, covers, is_above, lift, member_at, refine, refine_to }
 import ./hierarchy { Hierarchy, Id }
-import ./totals { Total, Totals, nothing }
+import ./totals { Sign, Total, Totals, nothing }
 
 pub type Cube {
   hierarchies: List<Hierarchy>,
@@ -76,7 +76,7 @@ pub fn Cube.source(self, grain: Grain, filters: [Filter]) -> read Totals {
 pub fn Cube.query(self, grain: Grain, filters: [Filter]) -> (Totals, read Totals) {
   source = @source(grain, filters)
   var totals = Totals.new(grain)
-  totals.add_all(@hierarchies, source, filters)
+  totals.add_all(@hierarchies, source, filters, :plus)
   (totals, source)
 }
 
@@ -93,4 +93,39 @@ pub fn Cube.discard(edit self, grain: Grain) -> Bool {
   at = @subtotals.find_where(subtotal => subtotal.grain == grain) else return false
   _ = @subtotals.remove(at)
   true
+}
+
+// Gives a member a new parent. Its amounts are taken out of the subtotals above it, and put back
+// once the hierarchy has changed.
+pub fn Cube.move(edit self, level: Level, member: Id, parent: Id) {
+  if @parent(level, member) == parent { return }
+  moved = @amounts_to_shift(level, member)
+  shift(edit @subtotals, @hierarchies, level, moved, :minus)
+  @hierarchies[level.dimension].set_parent(level.depth, member, parent)
+  shift(edit @subtotals, @hierarchies, level, moved, :plus)
+}
+
+// Totals what's beneath a member, finely enough for each subtotal that its move changes. This is a
+// query like any other, so it only reads the details if no subtotal will do.
+fn Cube.amounts_to_shift(self, level: Level, member: Id) -> Totals {
+  var needed = @grain_of([level])
+  if not @subtotals.any(subtotal => is_above(subtotal.grain, level)) { return Totals.new(needed) }
+  for subtotal in @subtotals {
+    if is_above(subtotal.grain, level) { refine_to(edit needed, subtotal.grain) }
+  }
+
+  (moved, _) = @query(needed, [Filter { level, members: Set.of([member]) }])
+  moved
+}
+
+fn shift(
+  edit subtotals: [Totals],
+  hierarchies: [Hierarchy],
+  level: Level,
+  moved: Totals,
+  sign: Sign,
+) {
+  for edit subtotal in subtotals {
+    if is_above(subtotal.grain, level) { subtotal.add_all(hierarchies, moved, [], sign) }
+  }
 }

@@ -23,6 +23,15 @@ pub fn refine(edit grain: Grain, level: Level) {
   grain[level.dimension] = max(grain[level.dimension], level.depth)
 }
 
+// Makes a grain just fine enough to cover another too.
+pub fn refine_to(edit grain: Grain, other: Grain) {
+  for dimension, depth in other { refine(edit grain, Level { dimension, depth }) }
+}
+
+// Whether a grain groups by a level that's above this one, in the same dimension. Only then can
+// moving one of the level's members take its amounts to another group.
+pub fn is_above(grain: Grain, level: Level) -> Bool { 0 < grain[level.dimension] < level.depth }
+
 // Overwrites `coarse` with the group of the grain `to` that holds a group of the grain `from`. The
 // caller provides the list, so that a scan doesn't allocate one for each row.
 pub fn lift(hierarchies: [Hierarchy], group: [Id], from: Grain, to: Grain, edit coarse: List<Id>) {

@@ -44,3 +44,9 @@ pub fn Hierarchy.add(edit self, depth: Depth, parent: Id) {
 
   @parents[depth].push(parent)
 }
+
+pub fn Hierarchy.set_parent(edit self, depth: Depth, member: Id, parent: Id) {
+  require depth > 0, @has(depth, member), @has(depth - 1, parent)
+
+  @parents[depth][member] = parent
+}

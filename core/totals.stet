@@ -14,6 +14,8 @@ pub fn Total.plus(self, other: Total) -> Total {
 
 pub fn Total.negated(self) -> Total { Total { sum: -@sum, entries: -@entries } }
 
+pub type Sign = plus | minus
+
 // A group has one member for each dimension, at the depth that the grain gives.
 pub type Totals { pub readonly grain: Grain, pub readonly rows: Map<List<Id>, Total> }
 
@@ -29,13 +31,20 @@ pub fn Totals.add(edit self, group: [Id], change: Total) {
   if total == nothing { @rows.swap_remove(group) }
 }
 
-// Adds each row of a finer table that passes the filters to the group that holds it.
-pub fn Totals.add_all(edit self, hierarchies: [Hierarchy], finer: Totals, filters: [Filter]) {
+// Adds each row of a finer table that passes the filters to the group that holds it, or subtracts
+// it.
+pub fn Totals.add_all(
+  edit self,
+  hierarchies: [Hierarchy],
+  finer: Totals,
+  filters: [Filter],
+  sign: Sign,
+) {
   var coarse = List<Id>()
   for group, total in finer.rows {
     if passes(hierarchies, group, finer.grain, filters) {
       lift(hierarchies, group, finer.grain, @grain, edit coarse)
-      @add(coarse, total)
+      @add(coarse, if sign is :plus { total } else { total.negated() })
     }
   }
 }

@@ -1,0 +1,53 @@
+import subtotals { Filter }
+import ./shops { empty_sales, sample_sales, sums }
+
+test "a shop takes its amounts to its new region and country" {
+  var sales = sample_sales()
+  sales.keep(["region"])
+  sales.keep(["country", "month"])
+  sales.keep(["shop"])
+  sales.move("shop", "Lille", to: "Flanders")
+  expect sales.parent("shop", "Lille") == "Flanders"
+  expect sums(sales.query(["region"])) == ["Flanders=35", "North=4", "South=24"]
+  expect sums(sales.query(["country", "month"]))
+    == ["Belgium/Jan=35", "France/Feb=16", "France/Jan=12"]
+
+  belgium = Filter { level: "country", members: ["Belgium"] }
+  expect sums(sales.query(["shop"], [belgium])) == ["Ghent=32", "Lille=3"]
+}
+
+test "a region takes its shops along, and later edits follow them" {
+  var sales = sample_sales()
+  sales.keep(["country"])
+  sales.move("region", "North", to: "Belgium")
+  expect sums(sales.query(["country"])) == ["Belgium=39", "France=24"]
+  sales.remove(["Arras", "Jan 1"])
+  expect sums(sales.query(["country"])) == ["Belgium=35", "France=24"]
+}
+
+test "a group goes when its last entry moves out, and comes with entries that sum to zero" {
+  var sales = empty_sales()
+  sales.keep(["region"])
+  sales.set(["Nice", "Jan 1"], 9)
+  sales.set(["Nice", "Jan 2"], -9)
+  sales.move("shop", "Nice", to: "North")
+  expect sums(sales.query(["region"])) == ["North=0"] and sales.tables()[0].row_count == 1
+}
+
+test "moving to the same parent, or with no entries, changes no total" {
+  var sales = sample_sales()
+  sales.keep(["region"])
+  sales.add_members("place", ["France", "East", "Metz"])
+  sales.move("shop", "Lille", to: "North")
+  sales.move("shop", "Metz", to: "South")
+  expect sums(sales.query(["region"])) == ["Flanders=32", "North=7", "South=24"]
+  expect sales.parent("shop", "Metz") == "South"
+}
+
+test "a new parent has to be on the level just above" {
+  var sales = sample_sales()
+  expect sales.move("shop", "Lille", to: "Belgium") fails :unknown_member("region", "Belgium")
+  expect sales.move("shop", "Rome", to: "South") fails :unknown_member("shop", "Rome")
+  expect sales.move("country", "France", to: "Belgium") fails :no_level_above("country")
+  expect sales.parent("shop", "Lille") == "North"
+}
