@@ -1,0 +1,73 @@
+// Runs each kind of call on a map of a million entries, checks the totals and prints the times.
+
+import subtotals { Dimension, Filter, SubtotalMap }
+
+const shop_count = 1000
+const day_count = 1000
+
+data Wrong { what: Text }
+
+fn timed<E>(title: Str, work: fn() fails E) fails E {
+  start = Clock.monotonic()
+  work()
+  Console.print("{title.pad_end(48)}{Clock.monotonic() - start}")
+}
+
+fn main() {
+  var sales = SubtotalMap.new([
+    Dimension { name: "place", levels: ["country", "region", "shop"] },
+    Dimension { name: "time", levels: ["month", "day"] },
+  ])
+
+  shops = List.filled_by(shop_count, shop => "shop {shop}")
+  days = List.filled_by(day_count, day => "day {day}")
+  for at, shop in shops {
+    sales.add_members("place", ["c{at / 100}", "r{at / 10}", shop])
+  }
+
+  for at, day in days { sales.add_members("time", ["m{at / 30}", day]) }
+  sales.keep(["country", "month"])
+  sales.keep(["region"])
+
+  timed("set every entry", () => {
+    for day in days {
+      for amount, shop in shops { sales.set([shop, day], amount) }
+    }
+  })
+
+  timed("query 1,000 times from a subtotal", () => {
+    for _ in 0..1000 { _ = sales.query(["country"]) }
+  })
+
+  timed("query one shop from the entries", () => {
+    _ = sales.query(["month"], [Filter { level: "shop", members: ["shop 7"] }])
+  })
+
+  timed("query every entry", () => { _ = sales.query(["shop", "day"]) })
+  timed("move 100 shops, reading the entries", () => {
+    for shop in shops[..100] { sales.move("shop", shop, to: "r50") }
+  })
+
+  timed("keep shop and month", () => { sales.keep(["shop", "month"]) })
+  timed("move 100 shops, reading that subtotal", () => {
+    for shop in shops[100..200] { sales.move("shop", shop, to: "r60") }
+  })
+
+  // Each shop's amount is its number. The first two countries' shops are now in c5 and c6.
+  var expected = List.filled(10, 0)
+  for shop in 0..shop_count {
+    expected[if shop < 200 { shop / 100 + 5 } else { shop / 100 }] += shop * day_count
+  }
+
+  if sales.query(["country"]).rows.map(row => Int(row.sum)) != expected[2..] {
+    fail Wrong { what: "the countries' totals" }
+  }
+
+  timed("remove every entry", () => {
+    for day in days {
+      for shop in shops { sales.remove([shop, day]) }
+    }
+  })
+
+  if sales.tables().any(stored => stored.row_count > 0) { fail Wrong { what: "rows are left" } }
+}
