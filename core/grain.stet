@@ -1,6 +1,6 @@
 // How finely a table is grouped, and how its groups fall into coarser ones.
 
-import ./hierarchy { Depth, Hierarchy, Id }
+import ./hierarchy { Depth, Hierarchy, Id, root }
 
 // One level of one dimension.
 pub data Level { dimension: Size, depth: Depth }
@@ -35,18 +35,64 @@ pub fn is_above(grain: Grain, level: Level) -> Bool { 0 < grain[level.dimension]
 // Overwrites `coarse` with the group of the grain `to` that holds a group of the grain `from`. The
 // caller provides the list, so that a scan doesn't allocate one for each row.
 pub fn lift(hierarchies: [Hierarchy], group: [Id], from: Grain, to: Grain, edit coarse: List<Id>) {
+  claim coarse == lifted(hierarchies, group, from, to)
+
   coarse.clear()
   for dimension, hierarchy in hierarchies {
+    invariant coarse == lifted(hierarchies, group, from, to)[..dimension]
+
     coarse.push(hierarchy.ancestor(group[dimension], from[dimension], to[dimension]))
   }
 }
 
 // Returns the member of a level that a group is beneath.
 pub fn member_at(hierarchies: [Hierarchy], group: [Id], grain: Grain, level: Level) -> Id {
+  claim result == member_over(hierarchies, group, grain, level.dimension, level.depth)
+
   dimension = level.dimension
   hierarchies[dimension].ancestor(group[dimension], grain[dimension], level.depth)
 }
 
 pub fn passes(hierarchies: [Hierarchy], group: [Id], grain: Grain, filters: [Filter]) -> Bool {
+  claim result == is_selected(hierarchies, group, grain, filters)
+
   filters.all(filter => filter.members.has(member_at(hierarchies, group, grain, filter.level)))
+}
+
+// These say what the three functions above mean. They have a value even for a list that's too
+// short, so that claims needn't rule that out.
+
+pub spec fn member_over(
+  hierarchies: [Hierarchy],
+  group: [Id],
+  grain: [Depth],
+  dimension: Int,
+  depth: Int,
+) -> Id {
+  hierarchy = hierarchies.get(dimension) else return root
+  hierarchy.over(group.get(dimension) else root, grain.get(dimension) else 0, depth)
+}
+
+pub spec fn lifted(hierarchies: [Hierarchy], group: [Id], from: [Depth], to: [Depth]) -> [Id] {
+  claim result.size == hierarchies.size
+  claim every dimension, member in result {
+    member == member_over(hierarchies, group, from, dimension, to.get(dimension) else 0)
+  }
+
+  range_list(0, hierarchies.size).map(dimension => {
+    member_over(hierarchies, group, from, dimension, to.get(dimension) else 0)
+  })
+}
+
+pub spec fn is_selected(
+  hierarchies: [Hierarchy],
+  group: [Id],
+  grain: [Depth],
+  filters: [Filter],
+) -> Bool {
+  every filter in filters {
+    filter.members.has(
+      member_over(hierarchies, group, grain, filter.level.dimension, filter.level.depth)
+    )
+  }
 }

@@ -10,6 +10,9 @@ pub const root: Id = 0
 
 // `parents[depth][member]` is a member of the level above. The root is its own parent.
 pub type Hierarchy { parents: List<List<Id>> }
+  claim every depth in 1..@parents.size {
+    every parent in @parents[depth] { parent < @parents[depth - 1].size }
+  }
 
 pub fn Hierarchy.new(level_count: Size) -> Hierarchy {
   var parents = List.filled(level_count + 1, List<Id>())
@@ -27,10 +30,13 @@ pub fn Hierarchy.parent(self, depth: Depth, member: Id) -> Id { @parents[depth][
 // member.
 pub fn Hierarchy.ancestor(self, member: Id, from: Depth, to: Depth) -> Id {
   require to <= from
+  claim result == @over(member, from, to)
 
   if to == 0 { return root }
   var found = member, depth = from
   while depth > to {
+    invariant to <= depth and @over(found, depth, to) == @over(member, from, to)
+
     found = @parents[depth][found]
     depth -= 1
   }
@@ -41,12 +47,77 @@ pub fn Hierarchy.ancestor(self, member: Id, from: Depth, to: Depth) -> Id {
 // Adds a member, whose id is the next one on its level.
 pub fn Hierarchy.add(edit self, depth: Depth, parent: Id) {
   require 0 < depth < @parents.size, @has(depth - 1, parent)
+  claim @extends(old self)
 
   @parents[depth].push(parent)
 }
 
 pub fn Hierarchy.set_parent(edit self, depth: Depth, member: Id, parent: Id) {
   require depth > 0, @has(depth, member), @has(depth - 1, parent)
+  claim @parent_of(depth, member) == parent
+  claim @differs_only_at(old self, depth, member)
 
   @parents[depth][member] = parent
+}
+
+// A member that doesn't exist is given the root, so that claims needn't rule it out.
+pub spec fn Hierarchy.parent_of(self, depth: Int, member: Id) -> Id {
+  level = @parents.get(depth) else return root
+  level.get(member) else root
+}
+
+// What `ancestor` means: the member that's reached by following parents up to the depth `to`.
+pub spec fn Hierarchy.over(self, member: Id, from: Int, to: Int) -> Id {
+  decreases from
+
+  if to <= 0 { return root }
+  if from <= to { member } else { @over(@parent_of(from, member), from - 1, to) }
+}
+
+// Every member of `before` is still here, under the same parent.
+pub spec fn Hierarchy.extends(self, before: Hierarchy) -> Bool {
+  every depth: Depth, member: Id {
+    if before.has(depth, member) {
+      @has(depth, member) and @parent_of(depth, member) == before.parent_of(depth, member)
+    }
+  }
+}
+
+// The members are those of `before`, and all but this one have the same parent.
+pub spec fn Hierarchy.differs_only_at(self, before: Hierarchy, depth: Int, member: Id) -> Bool {
+  every at: Depth, other: Id {
+    @has(at, other) == before.has(at, other)
+      and ((at, other) == (depth, member) or @parent_of(at, other) == before.parent_of(at, other))
+  }
+}
+
+pub proof fn climbs_in_stages(tree: Hierarchy, member: Id, from: Depth, middle: Depth, to: Depth) {
+  require to <= middle <= from
+  claim tree.over(tree.over(member, from, middle), middle, to) == tree.over(member, from, to)
+}
+
+pub proof fn adding_moves_nothing(
+  before: Hierarchy,
+  after: Hierarchy,
+  member: Id,
+  from: Depth,
+  to: Depth,
+) {
+  require after.extends(before), before.has(from, member)
+  claim after.over(member, from, to) == before.over(member, from, to)
+}
+
+// A move only changes the ancestors that are above the moved member, of what's beneath it.
+pub proof fn others_stay(
+  before: Hierarchy,
+  after: Hierarchy,
+  depth: Depth,
+  moved: Id,
+  member: Id,
+  from: Depth,
+  to: Depth,
+) {
+  require after.differs_only_at(before, depth, moved)
+  require not 0 < to < depth <= from or before.over(member, from, depth) != moved
+  claim after.over(member, from, to) == before.over(member, from, to)
 }
