@@ -1,7 +1,7 @@
 // A table of totals by group. The detailed entries are one too, with an entry in each group.
 
-import ./grain { Filter, Grain, lift, passes }
-import ./hierarchy { Hierarchy, Id }
+import ./grain { Filter, Grain, is_selected, lift, lifted, passes }
+import ./hierarchy { Depth, Hierarchy, Id }
 
 // The sum is wide enough for the 2^32 entries that a Map can hold, whatever their amounts.
 pub data Total { sum: i128, entries: Int }
@@ -18,6 +18,7 @@ pub type Sign = plus | minus
 
 // A group has one member for each dimension, at the depth that the grain gives.
 pub type Totals { pub readonly grain: Grain, pub readonly rows: Map<List<Id>, Total> }
+  claim every _, total in @rows { total != nothing }
 
 pub fn Totals.new(take grain: Grain) -> Totals { Totals { grain, rows: Map() } }
 
@@ -26,6 +27,12 @@ pub fn Totals.of(self, group: [Id]) -> Total { @rows.get(group) else nothing }
 // A group that's left with nothing loses its row. One that sums to zero still counts its entries,
 // and so stays.
 pub fn Totals.add(edit self, group: [Id], change: Total) {
+  claim @grain == old @grain
+  claim every other: List<Id>, part: Part {
+    @held(other, part)
+      == (old self).held(other, part) + if other == group { change.get(part) } else { 0 }
+  }
+
   edit total = @rows.get_or_insert(group, nothing)
   total = total.plus(change)
   if total == nothing { @rows.swap_remove(group) }
@@ -40,11 +47,74 @@ pub fn Totals.add_all(
   filters: [Filter],
   sign: Sign,
 ) {
+  claim @grain == old @grain
+  claim every group: List<Id>, part: Part {
+    @held(group, part)
+      == (old self).held(group, part)
+        + signed(sign, finer.beneath(hierarchies, @grain, filters, group, part))
+  }
+
   var coarse = List<Id>()
-  for group, total in finer.rows {
+  for at in 0..finer.rows.size {
+    invariant @grain == old @grain
+    invariant every other: List<Id>, part: Part {
+      @held(other, part)
+        == (old self).held(other, part) + signed(
+          sign,
+          finer.rows.entry_list()[..at]
+            .sum(row => share(row, hierarchies, finer.grain, @grain, filters, other, part)),
+        )
+    }
+
+    group = finer.rows.key_at(at)
+    total = finer.rows.value_at(at)
     if passes(hierarchies, group, finer.grain, filters) {
       lift(hierarchies, group, finer.grain, @grain, edit coarse)
       @add(coarse, if sign is :plus { total } else { total.negated() })
     }
   }
+}
+
+// Lets one claim cover both numbers of a Total.
+pub type Part = sum | entries
+
+pub spec fn Total.get(self, part: Part) -> Int {
+  if part is :sum { @sum } else { @entries }
+}
+
+pub spec fn signed(sign: Sign, number: Int) -> Int {
+  if sign is :plus { number } else { -number }
+}
+
+// What the table holds for a group, which is 0 if it has no row.
+pub spec fn Totals.held(self, group: [Id], part: Part) -> Int {
+  if @rows.get(group) is some(total) { total.get(part) } else { 0 }
+}
+
+// Adds up the rows that pass the filters and are beneath a group of the grain `to`.
+pub spec fn Totals.beneath(
+  self,
+  hierarchies: [Hierarchy],
+  to: [Depth],
+  filters: [Filter],
+  group: [Id],
+  part: Part,
+) -> Int {
+  @rows.entry_list().sum(row => share(row, hierarchies, @grain, to, filters, group, part))
+}
+
+// What one row adds to that sum.
+pub spec fn share(
+  row: MapEntry<List<Id>, Total>,
+  hierarchies: [Hierarchy],
+  from: [Depth],
+  to: [Depth],
+  filters: [Filter],
+  group: [Id],
+  part: Part,
+) -> Int {
+  is_counted = is_selected(hierarchies, row.key, from, filters)
+    and lifted(hierarchies, row.key, from, to) == group
+
+  if is_counted { row.value.get(part) } else { 0 }
 }
