@@ -1,14 +1,26 @@
 // All that a map holds, apart from its names.
 
-import ./grain { Filter, Grain, Level, covers, is_above, lift, member_at, refine, refine_to }
+import ./grain {
+  Filter, Grain, Level, covers, is_above, is_key, lift, member_at, refine, refine_to, suffices,
+}
 import ./hierarchy { Hierarchy, Id }
-import ./totals { Sign, Total, Totals, nothing }
+import ./summary {
+  adding_keeps_sums, moves_only, moving_keeps_sums, shifting_keeps_sums, can_answer,
+  has_no_more_rows, has_occupied_groups, has_single_entries, rolls_up, rows_follow_entries,
+  summarizes,
+}
+import ./totals { Part, Sign, Total, Totals, nothing }
 
 pub type Cube {
   hierarchies: List<Hierarchy>,
   pub readonly details: Totals,
   pub readonly subtotals: List<Totals>,
 }
+  claim @details.grain.size == @hierarchies.size and has_single_entries(@details)
+  claim every key, _ in @details.rows { is_key(@hierarchies, key, @details.grain) }
+
+  // Every subtotal equals the sum of the detailed entries beneath it.
+  claim every subtotal in @subtotals { summarizes(subtotal, @details, @hierarchies, []) }
 
 // Makes an empty cube, given the number of levels in each dimension.
 pub fn Cube.new(level_counts: [Size]) -> Cube {
@@ -22,7 +34,12 @@ pub fn Cube.parent(self, level: Level, member: Id) -> Id {
 
 // Adds a member, whose id is the next one on its level.
 pub fn Cube.add_member(edit self, level: Level, parent: Id) {
+  claim identical(@details, old @details)
+
   @hierarchies[level.dimension].add(level.depth, parent)
+  prove every subtotal in @subtotals { summarizes(subtotal, @details, @hierarchies, []) } by {
+    adding_keeps_sums(subtotal, @details, old @hierarchies, @hierarchies)
+  }
 }
 
 pub fn Cube.entry_count(self) -> Size { @details.rows.size }
@@ -34,19 +51,35 @@ pub fn Cube.get(self, key: [Id]) -> Int? {
 
 // Stores an amount under a key, or removes the key's entry if the amount is none.
 pub fn Cube.put(edit self, key: [Id], amount: Int?) {
+  require is_key(@hierarchies, key, @details.grain)
+  claim @get(key) == amount
+  claim every other: List<Id> { other == key or @get(other) == (old self).get(other) }
+
   wanted = if amount is some(sum) { Total { sum, entries: 1 } } else { nothing }
   change = wanted.plus(@details.of(key).negated())
+  @details.add(key, change)
   var group = List<Id>()
-  for edit subtotal in @subtotals {
+  for index, edit subtotal in @subtotals {
+    invariant @subtotals.size == old @subtotals.size
+    invariant every at in 0..index { summarizes(@subtotals[at], @details, @hierarchies, []) }
+    invariant every at in index..@subtotals.size {
+      summarizes(@subtotals[at], old @details, @hierarchies, [])
+    }
+
     lift(@hierarchies, key, @details.grain, subtotal.grain, edit group)
     subtotal.add(group, change)
   }
-
-  @details.add(key, change)
 }
 
 // Returns the coarsest grain that tells apart the members of each of these levels.
 pub fn Cube.grain_of(self, levels: [Level]) -> Grain {
+  claim result.size == @hierarchies.size
+  claim every level in levels {
+    level.dimension < result.size and level.depth <= result[level.dimension]
+  }
+
+  claim every dimension, depth in result { depth == 0 or levels.has(Level { dimension, depth }) }
+
   var grain: Grain = List.filled(@hierarchies.size, 0)
   for level in levels { refine(edit grain, level) }
   grain
@@ -59,13 +92,34 @@ pub fn Cube.member_at(self, group: [Id], grain: Grain, level: Level) -> Id {
 // Returns the stored table with the fewest rows that can answer a query. No subtotal has more rows
 // than the details, and of equal subtotals the first is chosen.
 pub fn Cube.source(self, grain: Grain, filters: [Filter]) -> read Totals {
-  var needed = copy grain
-  for filter in filters { refine(edit needed, filter.level) }
+  require suffices(@details.grain, grain, filters)
+  claim can_answer(result.grain, grain, filters)
+  claim identical(result, @details) or any subtotal in @subtotals { identical(result, subtotal) }
+  claim every subtotal in @subtotals {
+    if can_answer(subtotal.grain, grain, filters) { result.rows.size <= subtotal.rows.size }
+  }
+
+  claim result.rows.size <= @details.rows.size
+
   var best: Size? = none
   for index, subtotal in @subtotals {
-    if not covers(subtotal.grain, needed) { continue }
+    invariant if best is some(at) {
+      at < index and can_answer(@subtotals[at].grain, grain, filters)
+    }
+
+    invariant every earlier in 0..index {
+      if can_answer(@subtotals[earlier].grain, grain, filters) {
+        best is some(at) and @subtotals[at].rows.size <= @subtotals[earlier].rows.size
+      }
+    }
+
+    if not suffices(subtotal.grain, grain, filters) { continue }
     if best is some(at) and @subtotals[at].rows.size <= subtotal.rows.size { continue }
     best = index
+  }
+
+  prove every subtotal in @subtotals { subtotal.rows.size <= @details.rows.size } by {
+    has_no_more_rows(subtotal, @details, @hierarchies)
   }
 
   if best is some(at) { @subtotals[at] } else { @details }
@@ -74,9 +128,24 @@ pub fn Cube.source(self, grain: Grain, filters: [Filter]) -> read Totals {
 // Totals the entries that pass every filter, in the groups of a grain. Also returns the stored
 // table that it read.
 pub fn Cube.query(self, grain: Grain, filters: [Filter]) -> (Totals, read Totals) {
+  claim result.0.grain == grain
+  claim summarizes(result.0, @details, @hierarchies, filters)
+  claim has_occupied_groups(result.0, @details, @hierarchies, filters)
+  claim identical(result.1, @source(grain, filters))
+
   source = @source(grain, filters)
   var totals = Totals.new(grain)
   totals.add_all(@hierarchies, source, filters, :plus)
+  prove every group: List<Id>, part: Part {
+    source.beneath(@hierarchies, grain, filters, group, part)
+      == @details.beneath(@hierarchies, grain, filters, group, part)
+  } by {
+    if not identical(source, @details) {
+      rolls_up(source, @details, @hierarchies, [], grain, filters, group, part)
+    }
+  }
+
+  proof rows_follow_entries(totals, @details, @hierarchies, filters)
   (totals, source)
 }
 
@@ -98,23 +167,66 @@ pub fn Cube.discard(edit self, grain: Grain) -> Bool {
 // Gives a member a new parent. Its amounts are taken out of the subtotals above it, and put back
 // once the hierarchy has changed.
 pub fn Cube.move(edit self, level: Level, member: Id, parent: Id) {
+  // The member has its new parent, and no entry or other parent changes. With the claim on Cube,
+  // that says what every subtotal now holds.
+  claim @hierarchies[level.dimension].parent_of(level.depth, member) == parent
+  claim moves_only(old @hierarchies, @hierarchies, level, member)
+  claim identical(@details, old @details)
+
   if @parent(level, member) == parent { return }
-  moved = @amounts_to_shift(level, member)
+  filter = Filter { level, members: Set.of([member]) }
+  moved = @amounts_to_shift(filter)
   shift(edit @subtotals, @hierarchies, level, moved, :minus)
+  spec between = @subtotals
   @hierarchies[level.dimension].set_parent(level.depth, member, parent)
   shift(edit @subtotals, @hierarchies, level, moved, :plus)
+
+  prove moves_only(old @hierarchies, @hierarchies, level, member)
+  prove every at, subtotal in @subtotals { summarizes(subtotal, @details, @hierarchies, []) } by {
+    if is_above(subtotal.grain, level) {
+      shifting_keeps_sums(
+        (old @subtotals)[at],
+        between[at],
+        subtotal,
+        moved,
+        @details,
+        old @hierarchies,
+        @hierarchies,
+        filter,
+        member,
+      )
+    } else {
+      moving_keeps_sums(subtotal, @details, old @hierarchies, @hierarchies, level, member, [])
+    }
+  }
 }
 
-// Totals what's beneath a member, finely enough for each subtotal that its move changes. This is a
-// query like any other, so it only reads the details if no subtotal will do.
-fn Cube.amounts_to_shift(self, level: Level, member: Id) -> Totals {
+// Totals what's beneath the member that a filter names, finely enough for each subtotal that its
+// move changes. This is a query like any other, so it only reads the details if no subtotal will
+// do.
+fn Cube.amounts_to_shift(self, filter: Filter) -> Totals {
+  claim every subtotal in @subtotals {
+    if is_above(subtotal.grain, filter.level) {
+      summarizes(result, @details, @hierarchies, [filter])
+        and can_answer(result.grain, subtotal.grain, [filter])
+    }
+  }
+
+  level = filter.level
   var needed = @grain_of([level])
   if not @subtotals.any(subtotal => is_above(subtotal.grain, level)) { return Totals.new(needed) }
-  for subtotal in @subtotals {
+  for index, subtotal in @subtotals {
+    invariant needed.size == @hierarchies.size
+      and level.dimension < needed.size
+      and needed[level.dimension] >= level.depth
+    invariant every earlier in @subtotals[..index] {
+      if is_above(earlier.grain, level) { covers(needed, earlier.grain) }
+    }
+
     if is_above(subtotal.grain, level) { refine_to(edit needed, subtotal.grain) }
   }
 
-  (moved, _) = @query(needed, [Filter { level, members: Set.of([member]) }])
+  (moved, _) = @query(needed, [filter])
   moved
 }
 
@@ -125,6 +237,14 @@ fn shift(
   moved: Totals,
   sign: Sign,
 ) {
+  claim every at, subtotal in subtotals {
+    if is_above((old subtotals)[at].grain, level) {
+      subtotal.has_gained((old subtotals)[at], hierarchies, moved, [], sign)
+    } else {
+      identical(subtotal, (old subtotals)[at])
+    }
+  }
+
   for edit subtotal in subtotals {
     if is_above(subtotal.grain, level) { subtotal.add_all(hierarchies, moved, [], sign) }
   }

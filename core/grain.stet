@@ -18,6 +18,13 @@ pub fn covers(fine: Grain, coarse: Grain) -> Bool {
   fine.size == coarse.size and every dimension, depth in coarse { depth <= fine[dimension] }
 }
 
+// Whether a table of the grain `stored` has the detail for a query's groups and for its filters.
+pub fn suffices(stored: Grain, grain: Grain, filters: [Filter]) -> Bool {
+  covers(stored, grain) and filters.all(filter => {
+    filter.level.dimension < stored.size and filter.level.depth <= stored[filter.level.dimension]
+  })
+}
+
 // Makes a grain just fine enough to tell a level's members apart, unless it already is.
 pub fn refine(edit grain: Grain, level: Level) {
   grain[level.dimension] = max(grain[level.dimension], level.depth)
@@ -25,12 +32,26 @@ pub fn refine(edit grain: Grain, level: Level) {
 
 // Makes a grain just fine enough to cover another too.
 pub fn refine_to(edit grain: Grain, other: Grain) {
+  claim grain.size == old grain.size
+  claim every dimension, depth in grain {
+    depth == max((old grain)[dimension], other.get(dimension) else 0)
+  }
+
   for dimension, depth in other { refine(edit grain, Level { dimension, depth }) }
 }
 
 // Whether a grain groups by a level that's above this one, in the same dimension. Only then can
 // moving one of the level's members take its amounts to another group.
 pub fn is_above(grain: Grain, level: Level) -> Bool { 0 < grain[level.dimension] < level.depth }
+
+// Whether a key has a member of each dimension, at the depth that the grain gives.
+pub fn is_key(hierarchies: [Hierarchy], key: [Id], grain: Grain) -> Bool {
+  key.size == hierarchies.size
+    and grain.size == hierarchies.size
+    and every dimension, hierarchy in hierarchies {
+      hierarchy.has(grain[dimension], key[dimension])
+    }
+}
 
 // Overwrites `coarse` with the group of the grain `to` that holds a group of the grain `from`. The
 // caller provides the list, so that a scan doesn't allocate one for each row.
@@ -95,4 +116,16 @@ pub spec fn is_selected(
       member_over(hierarchies, group, grain, filter.level.dimension, filter.level.depth)
     )
   }
+}
+
+// Whether a key of the grain `from` passes the filters, and is beneath a group of the grain `to`.
+pub spec fn falls_in(
+  key: [Id],
+  hierarchies: [Hierarchy],
+  from: [Depth],
+  to: [Depth],
+  filters: [Filter],
+  group: [Id],
+) -> Bool {
+  is_selected(hierarchies, key, from, filters) and lifted(hierarchies, key, from, to) == group
 }

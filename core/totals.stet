@@ -1,6 +1,6 @@
 // A table of totals by group. The detailed entries are one too, with an entry in each group.
 
-import ./grain { Filter, Grain, is_selected, lift, lifted, passes }
+import ./grain { Filter, Grain, falls_in, lift, passes }
 import ./hierarchy { Depth, Hierarchy, Id }
 
 // The sum is wide enough for the 2^32 entries that a Map can hold, whatever their amounts.
@@ -33,6 +33,12 @@ pub fn Totals.add(edit self, group: [Id], change: Total) {
       == (old self).held(other, part) + if other == group { change.get(part) } else { 0 }
   }
 
+  claim every hierarchies: List<Hierarchy>, to: Grain, coarse: List<Id>, part: Part {
+    @beneath(hierarchies, to, [], coarse, part)
+      == (old self).beneath(hierarchies, to, [], coarse, part)
+        + if falls_in(group, hierarchies, @grain, to, [], coarse) { change.get(part) } else { 0 }
+  }
+
   edit total = @rows.get_or_insert(group, nothing)
   total = total.plus(change)
   if total == nothing { @rows.swap_remove(group) }
@@ -47,12 +53,7 @@ pub fn Totals.add_all(
   filters: [Filter],
   sign: Sign,
 ) {
-  claim @grain == old @grain
-  claim every group: List<Id>, part: Part {
-    @held(group, part)
-      == (old self).held(group, part)
-        + signed(sign, finer.beneath(hierarchies, @grain, filters, group, part))
-  }
+  claim @has_gained(old self, hierarchies, finer, filters, sign)
 
   var coarse = List<Id>()
   for at in 0..finer.rows.size {
@@ -91,6 +92,22 @@ pub spec fn Totals.held(self, group: [Id], part: Part) -> Int {
   if @rows.get(group) is some(total) { total.get(part) } else { 0 }
 }
 
+// Each group holds what it held before, plus or minus the rows of `finer` that are beneath it.
+pub spec fn Totals.has_gained(
+  self,
+  before: Totals,
+  hierarchies: [Hierarchy],
+  finer: Totals,
+  filters: [Filter],
+  sign: Sign,
+) -> Bool {
+  @grain == before.grain and every group: List<Id>, part: Part {
+    @held(group, part)
+      == before.held(group, part)
+        + signed(sign, finer.beneath(hierarchies, @grain, filters, group, part))
+  }
+}
+
 // Adds up the rows that pass the filters and are beneath a group of the grain `to`.
 pub spec fn Totals.beneath(
   self,
@@ -113,8 +130,5 @@ pub spec fn share(
   group: [Id],
   part: Part,
 ) -> Int {
-  is_counted = is_selected(hierarchies, row.key, from, filters)
-    and lifted(hierarchies, row.key, from, to) == group
-
-  if is_counted { row.value.get(part) } else { 0 }
+  if falls_in(row.key, hierarchies, from, to, filters, group) { row.value.get(part) } else { 0 }
 }

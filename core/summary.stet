@@ -1,0 +1,336 @@
+// What it means for a table to total the detailed entries, and the lemmas that the cube's proofs
+// use. Nothing here runs.
+
+import ./grain {
+  Filter, Grain, Level, covers, falls_in, is_above, is_key, is_selected, lifted, member_over,
+}
+import ./hierarchy { Depth, Hierarchy, Id, adding_moves_nothing, climbs_in_stages, others_stay }
+import ./totals { Part, Totals, share }
+
+// For each group, the table has the sum and the number of the entries that are beneath it and pass
+// the filters.
+pub spec fn summarizes(
+  totals: Totals,
+  details: Totals,
+  hierarchies: [Hierarchy],
+  filters: [Filter],
+) -> Bool {
+  covers(details.grain, totals.grain) and every group: List<Id>, part: Part {
+    totals.held(group, part) == details.beneath(hierarchies, totals.grain, filters, group, part)
+  }
+}
+
+// The table has a row for just those groups that have an entry beneath them which passes the
+// filters, whatever their sums.
+pub spec fn has_occupied_groups(
+  totals: Totals,
+  details: Totals,
+  hierarchies: [Hierarchy],
+  filters: [Filter],
+) -> Bool {
+  every group: List<Id> {
+    totals.rows.has(group) == any key, _ in details.rows {
+      falls_in(key, hierarchies, details.grain, totals.grain, filters, group)
+    }
+  }
+}
+
+pub spec fn has_single_entries(details: Totals) -> Bool {
+  every _, total in details.rows { total.entries == 1 }
+}
+
+// A table of the grain `stored` has the detail for these groups and these filters.
+pub spec fn can_answer(stored: [Depth], grain: [Depth], filters: [Filter]) -> Bool {
+  stored.size == grain.size
+    and (every dimension, depth in grain { depth <= stored[dimension] })
+    and every filter in filters {
+      filter.level.dimension < stored.size and filter.level.depth <= stored[filter.level.dimension]
+    }
+}
+
+// The hierarchies are the same, apart from one member's parent.
+pub spec fn moves_only(before: [Hierarchy], after: [Hierarchy], level: Level, member: Id) -> Bool {
+  after.size == before.size
+    and level.dimension < after.size
+    and every dimension, hierarchy in after {
+      if dimension == level.dimension {
+        hierarchy.differs_only_at(before[dimension], level.depth, member)
+      } else {
+        identical(hierarchy, before[dimension])
+      }
+    }
+}
+
+pub proof fn rows_follow_entries(
+  totals: Totals,
+  details: Totals,
+  hierarchies: [Hierarchy],
+  filters: [Filter],
+) {
+  require has_single_entries(details), summarizes(totals, details, hierarchies, filters)
+  claim has_occupied_groups(totals, details, hierarchies, filters)
+
+  prove every group: List<Id> {
+    totals.rows.has(group) == any key, _ in details.rows {
+      falls_in(key, hierarchies, details.grain, totals.grain, filters, group)
+    }
+  } by {
+    prove totals.held(group, :entries)
+      == details.beneath(hierarchies, totals.grain, filters, group, :entries)
+    prove totals.held(group, :sum)
+      == details.beneath(hierarchies, totals.grain, filters, group, :sum)
+  }
+}
+
+// Lifting a key to a table's grain loses nothing that a query which the table can answer needs.
+proof fn lifts_in_stages(
+  hierarchies: [Hierarchy],
+  key: [Id],
+  from: [Depth],
+  middle: [Depth],
+  to: [Depth],
+  filters: [Filter],
+) {
+  require from.size == hierarchies.size,
+    can_answer(from, middle, []),
+    can_answer(middle, to, filters)
+
+  spec halfway = lifted(hierarchies, key, from, middle)
+  claim lifted(hierarchies, halfway, middle, to) == lifted(hierarchies, key, from, to)
+  claim is_selected(hierarchies, halfway, middle, filters)
+    == is_selected(hierarchies, key, from, filters)
+
+  prove every dimension in 0..hierarchies.size {
+    every depth in 0..=middle[dimension] {
+      member_over(hierarchies, halfway, middle, dimension, depth)
+        == member_over(hierarchies, key, from, dimension, depth)
+    }
+  } by {
+    climbs_in_stages(
+      hierarchies[dimension],
+      key.get(dimension) else 0,
+      from[dimension],
+      middle[dimension],
+      depth,
+    )
+  }
+}
+
+// Adding up a summary's rows gives the same as adding up the entries themselves. The summary was
+// made with the filters `earlier`, and is read with `later`.
+pub proof fn rolls_up(
+  totals: Totals,
+  details: Totals,
+  hierarchies: [Hierarchy],
+  earlier: [Filter],
+  to: [Depth],
+  later: [Filter],
+  group: [Id],
+  part: Part,
+) {
+  require has_single_entries(details), details.grain.size == hierarchies.size
+  require summarizes(totals, details, hierarchies, earlier), can_answer(totals.grain, to, later)
+  claim totals.beneath(hierarchies, to, later, group, part)
+    == details.beneath(hierarchies, to, earlier + later, group, part)
+
+  rows_follow_entries(totals, details, hierarchies, earlier)
+
+  // Both sides add up the same grid, which has a cell for each row and each entry.
+  spec rows = totals.rows.entry_list()
+  spec entries = details.rows.entry_list()
+  spec fine = details.grain
+  spec middle = totals.grain
+  prove every row in rows {
+    share(row, hierarchies, middle, to, later, group, part) == entries.sum(entry => {
+      if not falls_in(row.key, hierarchies, middle, to, later, group) {
+        0
+      } else {
+        share(entry, hierarchies, fine, middle, earlier, row.key, part)
+      }
+    })
+  } by {
+    prove totals.held(row.key, part) == row.value.get(part)
+  }
+
+  prove every entry in entries {
+    share(entry, hierarchies, fine, to, earlier + later, group, part) == rows.sum(row => {
+      if not falls_in(row.key, hierarchies, middle, to, later, group) {
+        0
+      } else {
+        share(entry, hierarchies, fine, middle, earlier, row.key, part)
+      }
+    })
+  } by {
+    lifts_in_stages(hierarchies, entry.key, fine, middle, to, later)
+  }
+
+  sum_by_rows_or_columns(
+    rows,
+    entries,
+    (row, entry) => {
+      if not falls_in(row.key, hierarchies, middle, to, later, group) {
+        0
+      } else {
+        share(entry, hierarchies, fine, middle, earlier, row.key, part)
+      }
+    },
+    row => share(row, hierarchies, middle, to, later, group, part),
+    entry => share(entry, hierarchies, fine, to, earlier + later, group, part),
+  )
+}
+
+pub proof fn has_no_more_rows(totals: Totals, details: Totals, hierarchies: [Hierarchy]) {
+  require has_single_entries(details), summarizes(totals, details, hierarchies, [])
+  claim totals.rows.size <= details.rows.size
+
+  rows_follow_entries(totals, details, hierarchies, [])
+  pigeonhole(
+    totals.rows.keys(),
+    group => group,
+    details.rows.keys().map(key => lifted(hierarchies, key, details.grain, totals.grain)),
+  )
+}
+
+// A new member has no entries beneath it, so it changes no total.
+pub proof fn adding_keeps_sums(
+  totals: Totals,
+  details: Totals,
+  before: [Hierarchy],
+  after: [Hierarchy],
+) {
+  require summarizes(totals, details, before, [])
+  require every key, _ in details.rows { is_key(before, key, details.grain) }
+  require after.size == before.size,
+    every dimension, hierarchy in after { hierarchy.extends(before[dimension]) }
+  claim summarizes(totals, details, after, [])
+
+  prove every key, _ in details.rows {
+    lifted(after, key, details.grain, totals.grain)
+      == lifted(before, key, details.grain, totals.grain)
+  } by {
+    prove every dimension in 0..after.size {
+      member_over(after, key, details.grain, dimension, totals.grain[dimension])
+        == member_over(before, key, details.grain, dimension, totals.grain[dimension])
+    } by {
+      adding_moves_nothing(
+        before[dimension],
+        after[dimension],
+        key[dimension],
+        details.grain[dimension],
+        totals.grain[dimension],
+      )
+    }
+  }
+}
+
+// A key stays beneath the same member of the moved level. It only changes its group if it's beneath
+// the moved member, and the groups are above that.
+proof fn key_stays(
+  before: [Hierarchy],
+  after: [Hierarchy],
+  level: Level,
+  member: Id,
+  key: [Id],
+  from: [Depth],
+  to: Grain,
+) {
+  require moves_only(before, after, level, member), from.size == before.size, to.size == before.size
+
+  spec dimension = level.dimension
+  spec over = member_over(before, key, from, dimension, level.depth)
+  claim member_over(after, key, from, dimension, level.depth) == over
+  claim if over != member or not is_above(to, level) {
+    lifted(after, key, from, to) == lifted(before, key, from, to)
+  }
+
+  spec start = key.get(dimension) else 0
+  others_stay(
+    before[dimension],
+    after[dimension],
+    level.depth,
+    member,
+    start,
+    from[dimension],
+    level.depth,
+  )
+  if over != member or not is_above(to, level) {
+    others_stay(
+      before[dimension],
+      after[dimension],
+      level.depth,
+      member,
+      start,
+      from[dimension],
+      to[dimension],
+    )
+  }
+}
+
+// A move changes no total of a table that doesn't group above the moved member.
+pub proof fn moving_keeps_sums(
+  totals: Totals,
+  details: Totals,
+  before: [Hierarchy],
+  after: [Hierarchy],
+  level: Level,
+  member: Id,
+  filters: [Filter],
+) {
+  require moves_only(before, after, level, member), details.grain.size == before.size
+  require summarizes(totals, details, before, filters), not is_above(totals.grain, level)
+  require every filter in filters { filter.level == level }
+  claim summarizes(totals, details, after, filters)
+
+  prove every key, _ in details.rows {
+    lifted(after, key, details.grain, totals.grain)
+        == lifted(before, key, details.grain, totals.grain)
+      and is_selected(after, key, details.grain, filters)
+        == is_selected(before, key, details.grain, filters)
+  } by {
+    key_stays(before, after, level, member, key, details.grain, totals.grain)
+  }
+}
+
+// A table that does group above it is put right by subtracting the member's amounts before the move
+// and adding them afterward.
+pub proof fn shifting_keeps_sums(
+  first: Totals,
+  between: Totals,
+  last: Totals,
+  moved: Totals,
+  details: Totals,
+  before: [Hierarchy],
+  after: [Hierarchy],
+  filter: Filter,
+  member: Id,
+) {
+  require has_single_entries(details), details.grain.size == before.size
+  require moves_only(before, after, filter.level, member), filter.members.has(member)
+  require summarizes(first, details, before, []), summarizes(moved, details, before, [filter])
+  require can_answer(moved.grain, first.grain, [filter])
+  require between.has_gained(first, before, moved, [], :minus)
+  require last.has_gained(between, after, moved, [], :plus)
+  claim summarizes(last, details, after, [])
+
+  spec to = first.grain
+  moving_keeps_sums(moved, details, before, after, filter.level, member, [filter])
+  prove every group: List<Id>, part: Part {
+    last.held(group, part) == details.beneath(after, to, [], group, part)
+  } by {
+    rolls_up(moved, details, before, [filter], to, [], group, part)
+    rolls_up(moved, details, after, [filter], to, [], group, part)
+    prove every entry in details.rows.entry_list() {
+      share(entry, before, details.grain, to, [], group, part)
+          - share(entry, before, details.grain, to, [filter], group, part)
+        == share(entry, after, details.grain, to, [], group, part)
+          - share(entry, after, details.grain, to, [filter], group, part)
+    } by {
+      key_stays(before, after, filter.level, member, entry.key, details.grain, to)
+    }
+
+    prove details.beneath(before, to, [], group, part)
+        - details.beneath(before, to, [filter], group, part)
+      == details.beneath(after, to, [], group, part)
+        - details.beneath(after, to, [filter], group, part)
+  }
+}
