@@ -33,6 +33,8 @@ pub fn SubtotalMap.new(dimensions: [Dimension]) -> SubtotalMap fails Problem {
 // Declares each member of a path, such as ["France", "North", "Lille"], that isn't declared yet. A
 // path starts at the coarsest level, and may stop at any. It never moves a member.
 pub fn SubtotalMap.add_members(edit self, dimension: Str, path: [Str]) fails Problem {
+  claim if fails { identical(self, old self) }
+
   levels = @names.levels_of_path(dimension, path)
   for at in 1..path.size {
     member = @names.find_member(levels[at], path[at]) else continue
@@ -64,6 +66,8 @@ pub fn SubtotalMap.parent(self, level: Str, member: Str) -> Str? fails Problem {
 // Puts a member under another member of the level above. Everything that's beneath it goes along,
 // and so do all their amounts.
 pub fn SubtotalMap.move(edit self, level: Str, member: Str, to: Str) fails Problem {
+  claim if fails { identical(self, old self) }
+
   found = @names.level(level)
   id = @names.member(found, member)
   if found.depth == 1 { fail Problem.no_level_above(level) }
@@ -82,11 +86,15 @@ pub fn SubtotalMap.get(self, key: [Str]) -> Int? fails Problem { @cube.get(@name
 
 // Stores an amount under a key, in place of any that's there. An amount of 0 is an entry too.
 pub fn SubtotalMap.set(edit self, key: [Str], amount: Int) fails Problem {
+  claim if fails { identical(self, old self) }
+
   @cube.put(@names.key(key), amount)
 }
 
 // Adds to the amount under a key. A key that has no entry gets one.
 pub fn SubtotalMap.add(edit self, key: [Str], amount: Int) fails Problem {
+  claim if fails { identical(self, old self) }
+
   ids = @names.key(key)
   sum = (@cube.get(ids) else 0).checked_add(amount) else fail Problem.amount_out_of_range
   @cube.put(ids, sum)
@@ -94,6 +102,8 @@ pub fn SubtotalMap.add(edit self, key: [Str], amount: Int) fails Problem {
 
 // Removes a key's entry and returns its amount, or returns none if it had no entry.
 pub fn SubtotalMap.remove(edit self, key: [Str]) -> ignorable Int? fails Problem {
+  claim if fails { identical(self, old self) }
+
   ids = @names.key(key)
   amount = try @cube.get(ids)
   @cube.put(ids, none)
@@ -103,12 +113,16 @@ pub fn SubtotalMap.remove(edit self, key: [Str]) -> ignorable Int? fails Problem
 // Starts to keep the subtotals for a combination of levels, such as ["country", "month"]. Any other
 // dimension is totaled as a whole. Returns false if that table is stored already.
 pub fn SubtotalMap.keep(edit self, levels: [Str]) -> ignorable Bool fails Problem {
+  claim if fails { identical(self, old self) }
+
   @cube.keep(@grain_of(levels))
 }
 
 // Stops keeping the subtotals for a combination of levels. Returns false if they weren't kept. The
 // detailed entries are never discarded.
 pub fn SubtotalMap.discard(edit self, levels: [Str]) -> ignorable Bool fails Problem {
+  claim if fails { identical(self, old self) }
+
   @cube.discard(@grain_of(levels))
 }
 

@@ -18,6 +18,7 @@ pub type Cube {
 }
   claim @details.grain.size == @hierarchies.size and has_single_entries(@details)
   claim every key, _ in @details.rows { is_key(@hierarchies, key, @details.grain) }
+  claim every _, total in @details.rows { Int.min_value() <= total.sum <= Int.max_value() }
 
   // Every subtotal equals the sum of the detailed entries beneath it.
   claim every subtotal in @subtotals { summarizes(subtotal, @details, @hierarchies, []) }
@@ -35,6 +36,9 @@ pub fn Cube.parent(self, level: Level, member: Id) -> Id {
 // Adds a member, whose id is the next one on its level.
 pub fn Cube.add_member(edit self, level: Level, parent: Id) {
   claim identical(@details, old @details)
+  claim every dimension, hierarchy in @hierarchies {
+    hierarchy.extends((old @hierarchies)[dimension])
+  }
 
   @hierarchies[level.dimension].add(level.depth, parent)
   prove every subtotal in @subtotals { summarizes(subtotal, @details, @hierarchies, []) } by {
@@ -45,6 +49,8 @@ pub fn Cube.add_member(edit self, level: Level, parent: Id) {
 pub fn Cube.entry_count(self) -> Size { @details.rows.size }
 
 pub fn Cube.get(self, key: [Id]) -> Int? {
+  claim never panics
+
   total = try @details.rows.get(key)
   Int(total.sum)
 }
@@ -54,6 +60,7 @@ pub fn Cube.put(edit self, key: [Id], amount: Int?) {
   require is_key(@hierarchies, key, @details.grain)
   claim @get(key) == amount
   claim every other: List<Id> { other == key or @get(other) == (old self).get(other) }
+  claim identical(@hierarchies, old @hierarchies)
 
   wanted = if amount is some(sum) { Total { sum, entries: 1 } } else { nothing }
   change = wanted.plus(@details.of(key).negated())
@@ -151,6 +158,9 @@ pub fn Cube.query(self, grain: Grain, filters: [Filter]) -> (Totals, read Totals
 
 // Starts to keep a subtotal. Returns false if a table of that grain is stored already.
 pub fn Cube.keep(edit self, grain: Grain) -> Bool {
+  claim identical(self, Cube { ..old self, subtotals: @subtotals })
+  claim grain == @details.grain or any subtotal in @subtotals { subtotal.grain == grain }
+
   if grain == @details.grain or @subtotals.any(subtotal => subtotal.grain == grain) { return false }
   (totals, _) = @query(grain, [])
   @subtotals.push(totals)
@@ -159,6 +169,9 @@ pub fn Cube.keep(edit self, grain: Grain) -> Bool {
 
 // Stops keeping a subtotal. Returns false if there's none of that grain.
 pub fn Cube.discard(edit self, grain: Grain) -> Bool {
+  claim identical(self, Cube { ..old self, subtotals: @subtotals })
+  claim @subtotals.size == old @subtotals.size - Int(result)
+
   at = @subtotals.find_where(subtotal => subtotal.grain == grain) else return false
   _ = @subtotals.remove(at)
   true
