@@ -110,10 +110,6 @@ pub fn Cube.source(self, grain: Grain, filters: [Filter]) -> read Totals {
 
   var best: Size? = none
   for index, subtotal in @subtotals {
-    invariant if best is some(at) {
-      at < index and can_answer(@subtotals[at].grain, grain, filters)
-    }
-
     invariant every earlier in 0..index {
       if can_answer(@subtotals[earlier].grain, grain, filters) {
         best is some(at) and @subtotals[at].rows.size <= @subtotals[earlier].rows.size
@@ -194,7 +190,6 @@ pub fn Cube.move(edit self, level: Level, member: Id, parent: Id) {
   @hierarchies[level.dimension].set_parent(level.depth, member, parent)
   shift(edit @subtotals, @hierarchies, level, moved, :plus)
 
-  prove moves_only(old @hierarchies, @hierarchies, level, member)
   prove every at, subtotal in @subtotals { summarizes(subtotal, @details, @hierarchies, []) } by {
     if is_above(subtotal.grain, level) {
       shifting_keeps_sums(

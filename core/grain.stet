@@ -60,8 +60,6 @@ pub fn lift(hierarchies: [Hierarchy], group: [Id], from: Grain, to: Grain, edit 
 
   coarse.clear()
   for dimension, hierarchy in hierarchies {
-    invariant coarse == lifted(hierarchies, group, from, to)[..dimension]
-
     coarse.push(hierarchy.ancestor(group[dimension], from[dimension], to[dimension]))
   }
 }

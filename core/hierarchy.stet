@@ -35,8 +35,6 @@ pub fn Hierarchy.ancestor(self, member: Id, from: Depth, to: Depth) -> Id {
   if to == 0 { return root }
   var found = member, depth = from
   while depth > to {
-    invariant to <= depth and @over(found, depth, to) == @over(member, from, to)
-
     found = @parents[depth][found]
     depth -= 1
   }

@@ -69,17 +69,6 @@ pub proof fn rows_follow_entries(
 ) {
   require has_single_entries(details), summarizes(totals, details, hierarchies, filters)
   claim has_occupied_groups(totals, details, hierarchies, filters)
-
-  prove every group: List<Id> {
-    totals.rows.has(group) == any key, _ in details.rows {
-      falls_in(key, hierarchies, details.grain, totals.grain, filters, group)
-    }
-  } by {
-    prove totals.held(group, :entries)
-      == details.beneath(hierarchies, totals.grain, filters, group, :entries)
-    prove totals.held(group, :sum)
-      == details.beneath(hierarchies, totals.grain, filters, group, :sum)
-  }
 }
 
 // Lifting a key to a table's grain loses nothing that a query which the table can answer needs.

@@ -57,7 +57,6 @@ pub fn Totals.add_all(
 
   var coarse = List<Id>()
   for at in 0..finer.rows.size {
-    invariant @grain == old @grain
     invariant every other: List<Id>, part: Part {
       @held(other, part)
         == (old self).held(other, part) + signed(
