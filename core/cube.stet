@@ -5,9 +5,8 @@ import ./grain {
 }
 import ./hierarchy { Hierarchy, Id }
 import ./summary {
-  adding_keeps_sums, moves_only, moving_keeps_sums, shifting_keeps_sums, can_answer,
-  has_no_more_rows, has_occupied_groups, has_single_entries, rolls_up, rows_follow_entries,
-  summarizes,
+  adding_keeps_sums, can_answer, has_no_more_rows, has_occupied_groups, has_single_entries,
+  moves_only, moving_keeps_sums, rolls_up, rows_follow_entries, shifting_keeps_sums, summarizes,
 }
 import ./totals { Part, Sign, Total, Totals, nothing }
 
@@ -35,6 +34,8 @@ pub fn Cube.parent(self, level: Level, member: Id) -> Id {
 
 // Adds a member, whose id is the next one on its level.
 pub fn Cube.add_member(edit self, level: Level, parent: Id) {
+  claim @hierarchies[level.dimension].parents_at(level.depth)
+    == (old @hierarchies)[level.dimension].parents_at(level.depth) + [parent]
   claim identical(@details, old @details)
   claim every dimension, hierarchy in @hierarchies {
     hierarchy.extends((old @hierarchies)[dimension])
@@ -166,6 +167,7 @@ pub fn Cube.keep(edit self, grain: Grain) -> Bool {
 // Stops keeping a subtotal. Returns false if there's none of that grain.
 pub fn Cube.discard(edit self, grain: Grain) -> Bool {
   claim identical(self, Cube { ..old self, subtotals: @subtotals })
+  claim result == (old @subtotals).any(subtotal => subtotal.grain == grain)
   claim @subtotals.size == old @subtotals.size - Int(result)
 
   at = @subtotals.find_where(subtotal => subtotal.grain == grain) else return false

@@ -45,6 +45,7 @@ pub fn Hierarchy.ancestor(self, member: Id, from: Depth, to: Depth) -> Id {
 // Adds a member, whose id is the next one on its level.
 pub fn Hierarchy.add(edit self, depth: Depth, parent: Id) {
   require 0 < depth < @parents.size, @has(depth - 1, parent)
+  claim @parents_at(depth) == (old self).parents_at(depth) + [parent]
   claim @extends(old self)
 
   @parents[depth].push(parent)
@@ -58,10 +59,11 @@ pub fn Hierarchy.set_parent(edit self, depth: Depth, member: Id, parent: Id) {
   @parents[depth][member] = parent
 }
 
+pub spec fn Hierarchy.parents_at(self, depth: Int) -> [Id] { @parents.get(depth) else [] }
+
 // A member that doesn't exist is given the root, so that claims needn't rule it out.
 pub spec fn Hierarchy.parent_of(self, depth: Int, member: Id) -> Id {
-  level = @parents.get(depth) else return root
-  level.get(member) else root
+  @parents_at(depth).get(member) else root
 }
 
 // What `ancestor` means: the member that's reached by following parents up to the depth `to`.
