@@ -137,6 +137,10 @@ pub fn Cube.query(self, grain: Grain, filters: [Filter]) -> (Totals, read Totals
   claim has_occupied_groups(result.0, @details, @hierarchies, filters)
   claim identical(result.1, @source(grain, filters))
 
+  // Any table that can answer gives the same totals, so only these say which one is scanned.
+  claim Totals.add_all.calls.size == 1
+  claim before Totals.add_all(finer: scanned) { identical(scanned, @source(grain, filters)) }
+
   source = @source(grain, filters)
   var totals = Totals.new(grain)
   totals.add_all(@hierarchies, source, filters, :plus)

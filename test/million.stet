@@ -8,9 +8,56 @@ const day_count = 1000
 data Wrong { what: Text }
 
 fn timed<E>(title: Str, work: fn() fails E) fails E {
+  Console.print("{title.pad_end(48)}{duration_of(work)}")
+}
+
+fn duration_of<E>(work: fn() fails E) -> Duration fails E {
   start = Clock.monotonic()
   work()
-  Console.print("{title.pad_end(48)}{Clock.monotonic() - start}")
+  Clock.monotonic() - start
+}
+
+// A busy machine slows some calls, but not the quickest of many.
+fn quickest<E>(work: fn() fails E) -> Duration fails E {
+  var least = duration_of(work)
+  for _ in 0..20 { least = min(least, duration_of(work)) }
+  least
+}
+
+// A call that reads a small table would give the same answer if it scanned the entries, so only its
+// time shows that it didn't. Each of these calls takes less than a thousandth of a scan.
+fn check_skips_entries(sales: SubtotalMap) {
+  shop = Filter { level: "shop", members: ["shop 7"] }
+  region = Filter { level: "region", members: ["r7"] }
+  scan = quickest(() => { _ = sales.query(["month"], [shop]) })
+
+  // With no subtotal by month, the one by region is fine enough for a region's move.
+  var edited = copy sales
+  edited.discard(["country", "month"])
+  edited.keep(["country"])
+  for (what, duration) in [
+    ("a query", quickest(() => { _ = sales.query(["country"]) })),
+    ("a query with a filter", quickest(() => { _ = sales.query([], [region]) })),
+    ("an edit", quickest(() => edited.add(["shop 7", "day 7"], 1))),
+    (
+      "keeping a coarser subtotal",
+      quickest(() => {
+        edited.keep([])
+        edited.discard([])
+      }),
+    ),
+    (
+      "a move",
+      quickest(() => {
+        edited.move("region", "r7", to: "c1")
+        edited.move("region", "r7", to: "c0")
+      }),
+    ),
+  ] {
+    if duration * 20 > scan {
+      fail Wrong { what: "{what} took {duration}, and a scan {scan}" }
+    }
+  }
 }
 
 fn main() {
@@ -35,6 +82,7 @@ fn main() {
     }
   })
 
+  check_skips_entries(sales)
   timed("query 1,000 times from a subtotal", () => {
     for _ in 0..1000 { _ = sales.query(["country"]) }
   })
