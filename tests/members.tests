@@ -52,3 +52,17 @@ test "names that were never declared are refused" {
   expect sales.members("week") fails :unknown_level("week")
   expect sales.parent("shop", "North") fails :unknown_member("shop", "North")
 }
+
+test "a second parent is refused on any level, however deep" {
+  levels = List.filled_by(12, depth => "level {depth}")
+  var deep = SubtotalMap.new([Dimension { name: "deep", levels }])
+  deep.add_members("deep", List.filled(levels.size, "old"))
+
+  at = each(1..levels.size)
+  var path: List<Str> = List.filled(levels.size, "new")
+  path[at] = "old"
+  expect deep.add_members("deep", path) fails :has_other_parent(level, "old", "old")
+    and level == levels[at]
+
+  for each_level in levels { expect deep.members(each_level) == ["old"] }
+}
