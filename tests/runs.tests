@@ -3,6 +3,7 @@
 import random
 import subtotals { Dimension, Filter, Problem, StoredTable, SubtotalMap }
 import ./model { Model }
+import ./names { look_alikes }
 
 // The number of levels in each dimension.
 type Shape = List<LevelCount> where it.size <= 5
@@ -43,16 +44,18 @@ type Step =
   | discard_kept(Pick)
   | query(List<Pick>, List<Condition>)
 
-type Pair { map: SubtotalMap, model: Model }
+// The names of its members, dimensions and levels are the first few `words`.
+type Pair { map: SubtotalMap, model: Model, words: List<Text> }
 
 // Has the members a and b on every level, and leaves c for a step to declare.
-fn Pair.new(shape: Shape) -> Pair {
+fn Pair.new(shape: Shape, first_word: Int) -> Pair {
+  words = List.filled_by(look_alikes.size, at => look_alikes[(first_word + at) % look_alikes.size])
   dimensions = List.filled_by(shape.size, at => Dimension {
-    name: "dimension {at}",
-    levels: List.filled_by(shape[at], depth => "level {at}.{depth}"),
+    name: words[at],
+    levels: copy words[shape[..at].sum()..shape[..=at].sum()],
   })
 
-  var pair = Pair { map: SubtotalMap.new(dimensions), model: Model { dimensions } }
+  var pair = Pair { map: SubtotalMap.new(dimensions), model: Model { dimensions }, words }
   for dimension in dimensions {
     for name in [Name.a, :b] {
       pair.declare(dimension.name, pair.spelled(List.filled(dimension.levels.size, name)))
@@ -62,18 +65,19 @@ fn Pair.new(shape: Shape) -> Pair {
   pair
 }
 
-fn Pair.spell(self, name: Name) -> Text { name.name }
+// The names aren't declared in sorted order, so rows that are sorted by id show.
+fn Pair.spell(self, name: Name) -> Text { @words[2 - Int(name)] }
 
 fn Pair.spelled(self, names: [Name]) -> List<Text> { names.map(name => @spell(name)) }
 
 fn Pair.key(self, names: Names) -> List<Text> { @spelled(names[..@model.dimensions.size]) }
 
 // Now and then, this is a name that was never declared.
-fn choose(names: [Text], pick: Pick) -> Text {
-  if names.is_empty() or pick >= 250 { "unknown" } else { names[Int(pick) % names.size] }
+fn Pair.choose(self, names: [Text], pick: Pick) -> Text {
+  if names.is_empty() or pick >= 250 { @words[names.size] } else { names[Int(pick) % names.size] }
 }
 
-fn Pair.level(self, pick: Pick) -> Text { choose(@model.levels(), pick) }
+fn Pair.level(self, pick: Pick) -> Text { @choose(@model.levels(), pick) }
 
 fn Pair.levels(self, picks: [Pick]) -> List<Text> { picks.map(pick => @level(pick)) }
 
@@ -134,7 +138,7 @@ fn Pair.query(self, tables: [StoredTable], by: [Text], filters: [Filter]) {
 fn Pair.run(edit self, step: Step) {
   match step {
     :declare(dimension, size, path) => @declare(
-      choose(@model.dimensions.map(each => each.name), dimension),
+      @choose(@model.dimensions.map(each => each.name), dimension),
       @spelled(path[..Int(size) % (path.size + 1)]),
     )
     // A long path that's random nearly always goes wrong early. This one is right until its end.
@@ -181,8 +185,8 @@ fn Pair.compare(self) {
   for (level, member), parent in @model.parents { expect @map.parent(level, member) == parent }
 }
 
-test "a map of any shape agrees with the model after every step" (shape: Shape, steps: List<Step>) {
-  var pair = Pair.new(shape)
+test "any map agrees with the model after every step" (shape: Shape, word: u8, steps: List<Step>) {
+  var pair = Pair.new(shape, word)
   for step in steps {
     pair.run(step)
     pair.compare()
@@ -190,22 +194,28 @@ test "a map of any shape agrees with the model after every step" (shape: Shape, 
 }
 
 // Generated lists are short, and seldom have several tables, entries and moves all at once.
-fn run_busily(take pair: Pair, seed: u64) {
-  var rng = random.new(seed)
-  for _ in 0..400 {
+fn run_busily(take pair: Pair, seed: Int, step_count: Int = 400) {
+  var rng = random.new(u64(seed))
+  for _ in 0..step_count {
     pair.run(random_step(edit rng))
     pair.compare()
   }
 }
 
 test "a map agrees with the model through a long, busy run" {
-  run_busily(Pair.new([3, 2, 1]), u64(each(0..6)))
+  seed = each(0..6)
+  run_busily(Pair.new([3, 2, 1], first_word: 5 * seed), seed)
 }
 
 test "so does a map with no dimensions, one, many or deep ones" {
   shapes: List<Shape> = [[], [1], [6], [2, 5], [4, 1, 4], [1, 2, 1, 3, 2]]
   at = each(0..shapes.size)
-  run_busily(Pair.new(shapes[at]), u64(at))
+  run_busily(Pair.new(shapes[at], first_word: 6 * at), seed: at)
+}
+
+test "so does a map with any of the names that look alike" {
+  first_word = each(0..look_alikes.size)
+  run_busily(Pair.new([3, 2], first_word), seed: first_word, step_count: 100)
 }
 
 fn random_step(edit rng: random.Rng) -> Step {
