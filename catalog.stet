@@ -8,18 +8,41 @@ import ./problem { Problem }
 pub data Dimension { name: Text, levels: List<Text> }
 
 pub type Catalog {
-  dimensions: List<Dimension>,
+  pub readonly dimensions: List<Dimension>,
   levels: Map<Text, Level>,
   // A member's id is its position in `members[dimension][depth - 1]`, so none is ever removed.
   members: List<List<Set<Text>>>,
 }
+  claim are_valid(@dimensions) and indexes(@levels, @dimensions, @dimensions.size, 0)
+  claim @members.size == @dimensions.size
+    and every index, dimension in @dimensions { @members[index].size == dimension.levels.size }
 
 pub fn Catalog.new(dimensions: [Dimension]) -> Catalog {
+  claim succeeds == are_valid(dimensions)
+  claim if succeeds {
+    result.dimensions == dimensions and every level: Level { result.member_count(level) == 0 }
+  }
+
+  claim never panics
+
   var names = Set<Text>(), levels = Map<Text, Level>()
   for index, dimension in dimensions {
+    invariant every name: Text {
+      names.has(name) == any at in 0..index { dimensions[at].name == name }
+    }
+
+    invariant every later in 0..index {
+      dimensions[later].levels.size > 0
+        and every earlier in 0..later { dimensions[earlier].name != dimensions[later].name }
+    }
+
+    invariant indexes(levels, dimensions, index, 0)
+
     if not names.add(dimension.name) { fail Problem.repeated_dimension(dimension.name) }
     if dimension.levels.is_empty() { fail Problem.no_levels(dimension.name) }
     for position, name in dimension.levels {
+      invariant indexes(levels, dimensions, index, position)
+
       if levels.has(name) { fail Problem.repeated_level(name) }
       levels[name] = Level { dimension: index, depth: position + 1 }
     }
@@ -30,11 +53,26 @@ pub fn Catalog.new(dimensions: [Dimension]) -> Catalog {
 }
 
 pub fn Catalog.level_counts(self) -> List<Size> {
+  claim result.size == @dimensions.size
+  claim every index, count in result { count == @dimensions[index].levels.size }
+
   @dimensions.map(dimension => dimension.levels.size)
 }
 
 // Returns the levels that the names in a path belong to.
 pub fn Catalog.levels_of_path(self, dimension: Str, path: [Str]) -> List<Level> {
+  claim succeeds
+    == any each in @dimensions { each.name == dimension and path.size <= each.levels.size }
+  claim if succeeds {
+    result.size == path.size and every index, each in @dimensions {
+      if each.name == dimension {
+        every at, level in result { level == Level { dimension: index, depth: at + 1 } }
+      }
+    }
+  }
+
+  claim never panics
+
   index = @dimensions.find_where(each => each.name == dimension)
     else fail Problem.unknown_dimension(dimension)
 
@@ -43,18 +81,49 @@ pub fn Catalog.levels_of_path(self, dimension: Str, path: [Str]) -> List<Level> 
 }
 
 pub fn Catalog.level(self, name: Str) -> Level {
+  claim succeeds == any level: Level { name_in(@dimensions, level) == name }
+  claim if succeeds { name_in(@dimensions, result) == name }
+  claim never panics
+
   @levels.get(name) else fail Problem.unknown_level(name)
 }
 
 pub fn Catalog.level_name(self, level: Level) -> Str {
+  claim result == name_in(@dimensions, level)
+
   @dimensions[level.dimension].levels[level.depth - 1]
 }
 
-pub fn Catalog.members_of(self, level: Level) -> edit Set<Text> {
+pub fn Catalog.members_of(self, level: Level) -> read Set<Text> {
   @members[level.dimension][level.depth - 1]
 }
 
+// Declares a member, whose id is the next one on its level. Returns false if it's declared already.
+pub fn Catalog.add_member(edit self, level: Level, name: Str) -> Bool {
+  proved require @has_level(level)
+  claim result == ((old self).id_of(level, name) is none)
+  claim @dimensions == old @dimensions
+  claim every other: Level {
+    @member_count(other) == (old self).member_count(other) + Int(result and other == level)
+  }
+
+  claim every other: Level, member: Text {
+    @id_of(other, member)
+      == if result and other == level and member == name {
+        (old self).member_count(level)
+      } else {
+        (old self).id_of(other, member)
+      }
+  }
+
+  claim never panics
+
+  @members[level.dimension][level.depth - 1].add(name)
+}
+
 pub fn Catalog.find_member(self, level: Level, name: Str) -> Id? {
+  claim result == @id_of(level, name)
+
   Id(try @members_of(level).position(name))
 }
 
@@ -63,11 +132,17 @@ pub fn Catalog.member(self, level: Level, name: Str) -> Id {
 }
 
 pub fn Catalog.member_name(self, level: Level, member: Id) -> Str {
+  claim @id_of(level, result) == member
+
   @members_of(level).key_at(member)
 }
 
 // Looks up a detailed key, which names a member of each dimension's finest level.
 pub fn Catalog.key(self, names: [Str]) -> List<Id> {
+  claim succeeds == @knows_key(names)
+  claim if succeeds { @spells(result, names) }
+  claim never panics
+
   if names.size != @dimensions.size { fail Problem.wrong_key_size(@dimensions.size, names.size) }
   var key = List<Id>()
   for index, dimension in @dimensions {
@@ -75,4 +150,66 @@ pub fn Catalog.key(self, names: [Str]) -> List<Id> {
   }
 
   key
+}
+
+// The name that a level was declared with, or none if there's no such level.
+pub spec fn name_in(dimensions: [Dimension], level: Level) -> Text? {
+  dimension = dimensions.get(level.dimension) else return none
+  dimension.levels.get(level.depth - 1)
+}
+
+// Each dimension has a level, and no two dimensions or levels share a name.
+pub spec fn are_valid(dimensions: [Dimension]) -> Bool {
+  (every later, dimension in dimensions {
+    dimension.levels.size > 0
+      and every earlier in 0..later { dimensions[earlier].name != dimension.name }
+  })
+    and every level: Level, other: Level {
+      if name_in(dimensions, level) is some(name) and name_in(dimensions, other) == name {
+        level == other
+      }
+    }
+}
+
+// `levels` finds each level of the first `whole` dimensions by its name, and `extra` of the next.
+spec fn indexes(levels: Map<Text, Level>, dimensions: [Dimension], whole: Int, extra: Int) -> Bool {
+  (every name, level in levels {
+    name_in(dimensions, level) == name and (level.dimension, level.depth) <= (whole, extra)
+  })
+    and every level: Level {
+      if name_in(dimensions, level) is some(name)
+          and (level.dimension, level.depth) <= (whole, extra) {
+        levels.get(name) == level
+      }
+    }
+}
+
+pub spec fn Catalog.has_level(self, level: Level) -> Bool {
+  name_in(@dimensions, level) is not none
+}
+
+pub spec fn Catalog.member_count(self, level: Level) -> Int {
+  if @has_level(level) { @members[level.dimension][level.depth - 1].size } else { 0 }
+}
+
+pub spec fn Catalog.id_of(self, level: Level, name: Str) -> Int? {
+  if @has_level(level) { @members[level.dimension][level.depth - 1].position(name) } else { none }
+}
+
+pub spec fn Catalog.finest_id(self, dimension: Int, name: Str) -> Int? {
+  levels = @members.get(dimension) else return none
+  levels.last()?.position(name)
+}
+
+// The names are those of a member of each dimension's finest level.
+pub spec fn Catalog.knows_key(self, names: [Str]) -> Bool {
+  names.size == @dimensions.size
+    and every dimension, name in names { @finest_id(dimension, name) is not none }
+}
+
+// The names are those of the key's members.
+pub spec fn Catalog.spells(self, key: [Id], names: [Str]) -> Bool {
+  names.size == @dimensions.size
+    and key.size == names.size
+    and every dimension, name in names { @finest_id(dimension, name) == key[dimension] }
 }

@@ -46,7 +46,7 @@ pub fn SubtotalMap.add_members(edit self, dimension: Str, path: [Str]) fails Pro
 
   var parent = root
   for at, level in levels {
-    if @names.members_of(level).add(path[at]) { @cube.add_member(level, parent) }
+    if @names.add_member(level, path[at]) { @cube.add_member(level, parent) }
     parent = @names.find_member(level, path[at]) else panic("the member was just added")
   }
 }
