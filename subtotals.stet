@@ -22,6 +22,12 @@ pub data Filter { level: Text, members: List<Text> }
 
 // A call that fails leaves the map as it was.
 pub type SubtotalMap { names: Catalog, cube: Cube }
+  // The names and the numbers stay in step: they have the same levels, and as many members on each.
+  claim @cube.details.grain.size == @names.dimensions.size
+  claim every index, dimension in @names.dimensions {
+    @cube.details.grain[index] == dimension.levels.size
+  }
+  claim every level: Level { @names.member_count(level) == @cube.member_count(level) }
 
 // Makes an empty map. Other calls name a level without its dimension, so no two levels may have the
 // same name.
@@ -45,10 +51,16 @@ pub fn SubtotalMap.add_members(edit self, dimension: Str, path: [Str]) fails Pro
   }
 
   var parent = root
-  for at, level in levels {
-    if @names.add_member(level, path[at]) { @cube.add_member(level, parent) }
-    parent = @names.find_member(level, path[at]) else panic("the member was just added")
-  }
+  for at, level in levels { parent = @declare(level, path[at], parent) }
+}
+
+// Returns a member's id, and first adds it under this parent if it's new.
+fn SubtotalMap.declare(edit self, level: Level, name: Str, parent: Id) -> Id {
+  proved require @names.has_level(level)
+  claim @names.dimensions == old @names.dimensions
+
+  if @names.add_member(level, name) { @cube.add_member(level, parent) }
+  @names.find_member(level, name) else panic("the member was just added")
 }
 
 // Lists a level's members, in the order that they were declared.

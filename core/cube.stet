@@ -11,19 +11,31 @@ import ./summary {
 import ./totals { Part, Sign, Total, Totals, nothing }
 
 pub type Cube {
-  hierarchies: List<Hierarchy>,
+  pub readonly hierarchies: List<Hierarchy>,
   pub readonly details: Totals,
   pub readonly subtotals: List<Totals>,
 }
   claim @details.grain.size == @hierarchies.size and has_single_entries(@details)
+  claim every dimension, hierarchy in @hierarchies {
+    hierarchy.level_count() == @details.grain[dimension]
+  }
   claim every key, _ in @details.rows { is_key(@hierarchies, key, @details.grain) }
   claim every _, total in @details.rows { Int.min_value() <= total.sum <= Int.max_value() }
 
   // Every subtotal equals the sum of the detailed entries beneath it.
   claim every subtotal in @subtotals { summarizes(subtotal, @details, @hierarchies, []) }
 
+  claim every pub method { @details.grain == old @details.grain }
+  claim every pub method except [add_member] {
+    every level: Level { @member_count(level) == (old self).member_count(level) }
+  }
+
 // Makes an empty cube, given the number of levels in each dimension.
 pub fn Cube.new(level_counts: [Size]) -> Cube {
+  claim result.details.grain == level_counts
+  claim result.details.rows.is_empty() and result.subtotals.is_empty()
+  claim every level: Level { result.member_count(level) == 0 }
+
   hierarchies = level_counts.map(count => Hierarchy.new(count))
   Cube { hierarchies, details: Totals.new(copy level_counts), subtotals: [] }
 }
@@ -36,6 +48,10 @@ pub fn Cube.parent(self, level: Level, member: Id) -> Id {
 pub fn Cube.add_member(edit self, level: Level, parent: Id) {
   claim @hierarchies[level.dimension].parents_at(level.depth)
     == (old @hierarchies)[level.dimension].parents_at(level.depth) + [parent]
+  claim every other: Level {
+    @member_count(other) == (old self).member_count(other) + Int(other == level)
+  }
+
   claim identical(@details, old @details)
   claim every dimension, hierarchy in @hierarchies {
     hierarchy.extends((old @hierarchies)[dimension])
@@ -262,4 +278,10 @@ fn shift(
   for edit subtotal in subtotals {
     if is_above(subtotal.grain, level) { subtotal.add_all(hierarchies, moved, [], sign) }
   }
+}
+
+// The root isn't counted, since it's on no level.
+pub spec fn Cube.member_count(self, level: Level) -> Int {
+  hierarchy = @hierarchies.get(level.dimension) else return 0
+  if level.depth == 0 { 0 } else { hierarchy.parents_at(level.depth).size }
 }

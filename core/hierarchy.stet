@@ -10,11 +10,15 @@ pub const root: Id = 0
 
 // `parents[depth][member]` is a member of the level above. The root is its own parent.
 pub type Hierarchy { parents: List<List<Id>> }
+  claim @parents.size > 0 and @parents[0].size == 1
   claim every depth in 1..@parents.size {
     every parent in @parents[depth] { parent < @parents[depth - 1].size }
   }
 
 pub fn Hierarchy.new(level_count: Size) -> Hierarchy {
+  claim result.level_count() == level_count
+  claim every depth: Depth { depth == 0 or result.parents_at(depth).size == 0 }
+
   var parents = List.filled(level_count + 1, List<Id>())
   parents[0].push(root)
   Hierarchy { parents }
@@ -46,7 +50,11 @@ pub fn Hierarchy.ancestor(self, member: Id, from: Depth, to: Depth) -> Id {
 pub fn Hierarchy.add(edit self, depth: Depth, parent: Id) {
   require 0 < depth < @parents.size, @has(depth - 1, parent)
   claim @parents_at(depth) == (old self).parents_at(depth) + [parent]
-  claim @extends(old self)
+  claim every other: Depth {
+    other == depth or @parents_at(other) == (old self).parents_at(other)
+  }
+
+  claim @extends(old self) and @level_count() == (old self).level_count()
 
   @parents[depth].push(parent)
 }
@@ -54,10 +62,13 @@ pub fn Hierarchy.add(edit self, depth: Depth, parent: Id) {
 pub fn Hierarchy.set_parent(edit self, depth: Depth, member: Id, parent: Id) {
   require depth > 0, @has(depth, member), @has(depth - 1, parent)
   claim @parent_of(depth, member) == parent
-  claim @differs_only_at(old self, depth, member)
+  claim @differs_only_at(old self, depth, member) and @level_count() == (old self).level_count()
+  claim every at: Depth { @parents_at(at).size == (old self).parents_at(at).size }
 
   @parents[depth][member] = parent
 }
+
+pub spec fn Hierarchy.level_count(self) -> Int { @parents.size - 1 }
 
 pub spec fn Hierarchy.parents_at(self, depth: Int) -> [Id] { @parents.get(depth) else [] }
 
