@@ -6,7 +6,7 @@ pub module
 import ./answer
 import ./catalog { Catalog }
 import ./core/cube { Cube }
-import ./core/grain { Grain, Level }
+import ./core/grain { Grain, Level, is_key, reaches }
 import ./core/hierarchy { Id, root }
 import ./core/totals { Totals }
 import ./problem
@@ -162,6 +162,8 @@ fn SubtotalMap.grain_of(self, levels: [Str]) -> Grain {
 }
 
 fn SubtotalMap.label(self, group: [Id], group_grain: Grain, level: Level) -> Text {
+  proved require is_key(@cube.hierarchies, group, group_grain), reaches(group_grain, level)
+
   @names.member_name(level, @cube.member_at(group, group_grain, level))
 }
 

@@ -1,12 +1,14 @@
 // All that a map holds, apart from its names.
 
 import ./grain {
-  Filter, Grain, Level, covers, is_above, is_key, lift, member_at, refine, refine_to, suffices,
+  Filter, Grain, Level, covers, is_above, is_key, lift, member_at, reaches, refine, refine_to,
+  suffices,
 }
 import ./hierarchy { Hierarchy, Id }
 import ./summary {
-  adding_keeps_sums, can_answer, has_no_more_rows, has_occupied_groups, has_single_entries,
-  moves_only, moving_keeps_sums, rolls_up, rows_follow_entries, shifting_keeps_sums, summarizes,
+  adding_keeps_sums, can_answer, groups_are_real, has_no_more_rows, has_occupied_groups,
+  has_single_entries, moves_only, moving_keeps_sums, rolls_up, rows_follow_entries,
+  shifting_keeps_sums, summarizes,
 }
 import ./totals { Part, Sign, Total, Totals, nothing }
 
@@ -78,6 +80,7 @@ pub fn Cube.put(edit self, key: [Id], amount: Int?) {
   claim @get(key) == amount
   claim every other: List<Id> { other == key or @get(other) == (old self).get(other) }
   claim identical(@hierarchies, old @hierarchies)
+  claim never panics except [Total.plus, Total.negated]
 
   wanted = if amount is some(sum) { Total { sum, entries: 1 } } else { nothing }
   change = wanted.plus(@details.of(key).negated())
@@ -97,7 +100,9 @@ pub fn Cube.put(edit self, key: [Id], amount: Int?) {
 
 // Returns the coarsest grain that tells apart the members of each of these levels.
 pub fn Cube.grain_of(self, levels: [Level]) -> Grain {
-  claim result.size == @hierarchies.size
+  proved require every level in levels { reaches(@details.grain, level) }
+  claim never panics
+  claim covers(@details.grain, result)
   claim every level in levels {
     level.dimension < result.size and level.depth <= result[level.dimension]
   }
@@ -110,6 +115,8 @@ pub fn Cube.grain_of(self, levels: [Level]) -> Grain {
 }
 
 pub fn Cube.member_at(self, group: [Id], grain: Grain, level: Level) -> Id {
+  proved require is_key(@hierarchies, group, grain), reaches(grain, level)
+
   member_at(@hierarchies, group, grain, level)
 }
 
@@ -124,6 +131,7 @@ pub fn Cube.source(self, grain: Grain, filters: [Filter]) -> read Totals {
   }
 
   claim result.rows.size <= @details.rows.size
+  claim never panics
 
   var best: Size? = none
   for index, subtotal in @subtotals {
@@ -148,7 +156,9 @@ pub fn Cube.source(self, grain: Grain, filters: [Filter]) -> read Totals {
 // Totals the entries that pass every filter, in the groups of a grain. Also returns the stored
 // table that it read.
 pub fn Cube.query(self, grain: Grain, filters: [Filter]) -> (Totals, read Totals) {
-  claim result.0.grain == grain
+  proved require can_answer(@details.grain, grain, filters)
+  claim result.0.grain == grain and result.0.has_real_groups(@hierarchies)
+  claim never panics except [Total.plus, Total.negated]
   claim summarizes(result.0, @details, @hierarchies, filters)
   claim has_occupied_groups(result.0, @details, @hierarchies, filters)
   claim identical(result.1, @source(grain, filters))
@@ -158,6 +168,7 @@ pub fn Cube.query(self, grain: Grain, filters: [Filter]) -> (Totals, read Totals
   claim before Totals.add_all(finer: scanned) { identical(scanned, @source(grain, filters)) }
 
   source = @source(grain, filters)
+  proof if not identical(source, @details) { groups_are_real(source, @details, @hierarchies, []) }
   var totals = Totals.new(grain)
   totals.add_all(@hierarchies, source, filters, :plus)
   prove every group: List<Id>, part: Part {
@@ -170,11 +181,14 @@ pub fn Cube.query(self, grain: Grain, filters: [Filter]) -> (Totals, read Totals
   }
 
   proof rows_follow_entries(totals, @details, @hierarchies, filters)
+  proof groups_are_real(totals, @details, @hierarchies, filters)
   (totals, source)
 }
 
 // Starts to keep a subtotal. Returns false if a table of that grain is stored already.
 pub fn Cube.keep(edit self, grain: Grain) -> Bool {
+  proved require covers(@details.grain, grain)
+  claim never panics except [Total.plus, Total.negated]
   claim identical(self, Cube { ..old self, subtotals: @subtotals })
   claim grain == @details.grain or any subtotal in @subtotals { subtotal.grain == grain }
 
@@ -198,6 +212,9 @@ pub fn Cube.discard(edit self, grain: Grain) -> Bool {
 // Gives a member a new parent. Its amounts are taken out of the subtotals above it, and put back
 // once the hierarchy has changed.
 pub fn Cube.move(edit self, level: Level, member: Id, parent: Id) {
+  proved require member < @member_count(level), parent < @member_count(level.above())
+  claim never panics except [Total.plus, Total.negated]
+
   // The member has its new parent, and no entry or other parent changes. With the claim on Cube,
   // that says what every subtotal now holds.
   claim @hierarchies[level.dimension].parent_of(level.depth, member) == parent
@@ -235,6 +252,9 @@ pub fn Cube.move(edit self, level: Level, member: Id, parent: Id) {
 // move changes. This is a query like any other, so it only reads the details if no subtotal will
 // do.
 fn Cube.amounts_to_shift(self, filter: Filter) -> Totals {
+  proved require reaches(@details.grain, filter.level)
+  claim never panics except [Total.plus, Total.negated]
+  claim result.has_real_groups(@hierarchies)
   claim every subtotal in @subtotals {
     if is_above(subtotal.grain, filter.level) {
       summarizes(result, @details, @hierarchies, [filter])
@@ -246,7 +266,7 @@ fn Cube.amounts_to_shift(self, filter: Filter) -> Totals {
   var needed = @grain_of([level])
   if not @subtotals.any(subtotal => is_above(subtotal.grain, level)) { return Totals.new(needed) }
   for index, subtotal in @subtotals {
-    invariant needed.size == @hierarchies.size
+    invariant covers(@details.grain, needed)
       and level.dimension < needed.size
       and needed[level.dimension] >= level.depth
     invariant every earlier in @subtotals[..index] {
@@ -267,6 +287,13 @@ fn shift(
   moved: Totals,
   sign: Sign,
 ) {
+  proved require moved.has_real_groups(hierarchies)
+  proved require every subtotal in subtotals {
+    level.dimension < subtotal.grain.size
+      and if is_above(subtotal.grain, level) { covers(moved.grain, subtotal.grain) }
+  }
+
+  claim never panics except [Total.plus, Total.negated]
   claim every at, subtotal in subtotals {
     if is_above((old subtotals)[at].grain, level) {
       subtotal.has_gained((old subtotals)[at], hierarchies, moved, [], sign)

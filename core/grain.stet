@@ -32,6 +32,8 @@ pub fn refine(edit grain: Grain, level: Level) {
 
 // Makes a grain just fine enough to cover another too.
 pub fn refine_to(edit grain: Grain, other: Grain) {
+  proved require other.size <= grain.size
+  claim never panics
   claim grain.size == old grain.size
   claim every dimension, depth in grain {
     depth == max((old grain)[dimension], other.get(dimension) else 0)
@@ -56,7 +58,9 @@ pub fn is_key(hierarchies: [Hierarchy], key: [Id], grain: Grain) -> Bool {
 // Overwrites `coarse` with the group of the grain `to` that holds a group of the grain `from`. The
 // caller provides the list, so that a scan doesn't allocate one for each row.
 pub fn lift(hierarchies: [Hierarchy], group: [Id], from: Grain, to: Grain, edit coarse: List<Id>) {
+  proved require is_key(hierarchies, group, from), covers(from, to)
   claim coarse == lifted(hierarchies, group, from, to)
+  claim never panics
 
   coarse.clear()
   for dimension, hierarchy in hierarchies {
@@ -66,14 +70,19 @@ pub fn lift(hierarchies: [Hierarchy], group: [Id], from: Grain, to: Grain, edit 
 
 // Returns the member of a level that a group is beneath.
 pub fn member_at(hierarchies: [Hierarchy], group: [Id], grain: Grain, level: Level) -> Id {
+  proved require is_key(hierarchies, group, grain), reaches(grain, level)
   claim result == member_over(hierarchies, group, grain, level.dimension, level.depth)
+  claim never panics
 
   dimension = level.dimension
   hierarchies[dimension].ancestor(group[dimension], grain[dimension], level.depth)
 }
 
 pub fn passes(hierarchies: [Hierarchy], group: [Id], grain: Grain, filters: [Filter]) -> Bool {
+  proved require is_key(hierarchies, group, grain)
+  proved require every filter in filters { reaches(grain, filter.level) }
   claim result == is_selected(hierarchies, group, grain, filters)
+  claim never panics
 
   filters.all(filter => filter.members.has(member_at(hierarchies, group, grain, filter.level)))
 }
@@ -126,4 +135,9 @@ pub spec fn falls_in(
   group: [Id],
 ) -> Bool {
   is_selected(hierarchies, key, from, filters) and lifted(hierarchies, key, from, to) == group
+}
+
+// A table of this grain tells the level's members apart.
+pub spec fn reaches(grain: [Depth], level: Level) -> Bool {
+  level.dimension < grain.size and level.depth <= grain[level.dimension]
 }

@@ -34,7 +34,9 @@ pub fn Hierarchy.parent(self, depth: Depth, member: Id) -> Id { @parents[depth][
 // member.
 pub fn Hierarchy.ancestor(self, member: Id, from: Depth, to: Depth) -> Id {
   require to <= from
+  proved require @has(from, member)
   claim result == @over(member, from, to)
+  claim never panics
 
   if to == 0 { return root }
   var found = member, depth = from
@@ -131,4 +133,9 @@ pub proof fn others_stay(
   require after.differs_only_at(before, depth, moved)
   require not 0 < to < depth <= from or before.over(member, from, depth) != moved
   claim after.over(member, from, to) == before.over(member, from, to)
+}
+
+pub proof fn ancestor_exists(tree: Hierarchy, member: Id, from: Depth, to: Depth) {
+  require to <= from, tree.has(from, member)
+  claim tree.has(to, tree.over(member, from, to))
 }

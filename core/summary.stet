@@ -4,7 +4,9 @@
 import ./grain {
   Filter, Grain, Level, covers, falls_in, is_above, is_key, is_selected, lifted, member_over,
 }
-import ./hierarchy { Depth, Hierarchy, Id, adding_moves_nothing, climbs_in_stages, others_stay }
+import ./hierarchy {
+  Depth, Hierarchy, Id, adding_moves_nothing, ancestor_exists, climbs_in_stages, others_stay,
+}
 import ./totals { Part, Totals, share }
 
 // For each group, the table has the sum and the number of the entries that are beneath it and pass
@@ -69,6 +71,29 @@ pub proof fn rows_follow_entries(
 ) {
   require has_single_entries(details), summarizes(totals, details, hierarchies, filters)
   claim has_occupied_groups(totals, details, hierarchies, filters)
+}
+
+pub proof fn groups_are_real(
+  totals: Totals,
+  details: Totals,
+  hierarchies: [Hierarchy],
+  filters: [Filter],
+) {
+  require has_single_entries(details), details.has_real_groups(hierarchies)
+  require summarizes(totals, details, hierarchies, filters)
+  claim totals.has_real_groups(hierarchies)
+
+  rows_follow_entries(totals, details, hierarchies, filters)
+  prove every key, _ in details.rows {
+    every dimension, hierarchy in hierarchies {
+      hierarchy.has(
+        totals.grain[dimension],
+        lifted(hierarchies, key, details.grain, totals.grain)[dimension],
+      )
+    }
+  } by {
+    ancestor_exists(hierarchy, key[dimension], details.grain[dimension], totals.grain[dimension])
+  }
 }
 
 // Lifting a key to a table's grain loses nothing that a query which the table can answer needs.

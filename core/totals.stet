@@ -1,6 +1,6 @@
 // A table of totals by group. The detailed entries are one too, with an entry in each group.
 
-import ./grain { Filter, Grain, falls_in, lift, passes }
+import ./grain { Filter, Grain, covers, falls_in, is_key, lift, passes, reaches }
 import ./hierarchy { Depth, Hierarchy, Id }
 
 // The sum is wide enough for the 2^32 entries that a Map can hold, whatever their amounts.
@@ -53,7 +53,10 @@ pub fn Totals.add_all(
   filters: [Filter],
   sign: Sign,
 ) {
+  proved require finer.has_real_groups(hierarchies), covers(finer.grain, @grain)
+  proved require every filter in filters { reaches(finer.grain, filter.level) }
   claim @has_gained(old self, hierarchies, finer, filters, sign)
+  claim never panics except [Total.plus, Total.negated]
 
   var coarse = List<Id>()
   for at in 0..finer.rows.size {
@@ -84,6 +87,11 @@ pub spec fn Total.get(self, part: Part) -> Int {
 
 pub spec fn signed(sign: Sign, number: Int) -> Int {
   if sign is :plus { number } else { -number }
+}
+
+// Each row's group is made of members that exist.
+pub spec fn Totals.has_real_groups(self, hierarchies: [Hierarchy]) -> Bool {
+  every group, _ in @rows { is_key(hierarchies, group, @grain) }
 }
 
 // What the table holds for a group, which is 0 if it has no row.
