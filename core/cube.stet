@@ -1,5 +1,6 @@
 // All that a map holds, apart from its names.
 
+import ./bounds { details_are_plausible, holds_within, is_plausible, summary_is_plausible }
 import ./grain {
   Filter, Grain, Level, covers, is_above, is_key, lift, member_at, reaches, refine, refine_to,
   suffices,
@@ -80,8 +81,9 @@ pub fn Cube.put(edit self, key: [Id], amount: Int?) {
   claim @get(key) == amount
   claim every other: List<Id> { other == key or @get(other) == (old self).get(other) }
   claim identical(@hierarchies, old @hierarchies)
-  claim never panics except [Total.plus, Total.negated]
+  claim never panics
 
+  proof details_are_plausible(@details)
   wanted = if amount is some(sum) { Total { sum, entries: 1 } } else { nothing }
   change = wanted.plus(@details.of(key).negated())
   @details.add(key, change)
@@ -94,6 +96,7 @@ pub fn Cube.put(edit self, key: [Id], amount: Int?) {
     }
 
     lift(@hierarchies, key, @details.grain, subtotal.grain, edit group)
+    proof summary_is_plausible(subtotal, old @details, @hierarchies, [])
     subtotal.add(group, change)
   }
 }
@@ -158,7 +161,7 @@ pub fn Cube.source(self, grain: Grain, filters: [Filter]) -> read Totals {
 pub fn Cube.query(self, grain: Grain, filters: [Filter]) -> (Totals, read Totals) {
   proved require can_answer(@details.grain, grain, filters)
   claim result.0.grain == grain and result.0.has_real_groups(@hierarchies)
-  claim never panics except [Total.plus, Total.negated]
+  claim never panics
   claim summarizes(result.0, @details, @hierarchies, filters)
   claim has_occupied_groups(result.0, @details, @hierarchies, filters)
   claim identical(result.1, @source(grain, filters))
@@ -168,7 +171,12 @@ pub fn Cube.query(self, grain: Grain, filters: [Filter]) -> (Totals, read Totals
   claim before Totals.add_all(finer: scanned) { identical(scanned, @source(grain, filters)) }
 
   source = @source(grain, filters)
-  proof if not identical(source, @details) { groups_are_real(source, @details, @hierarchies, []) }
+  proof details_are_plausible(@details)
+  proof if not identical(source, @details) {
+    groups_are_real(source, @details, @hierarchies, [])
+    summary_is_plausible(source, @details, @hierarchies, [])
+  }
+
   var totals = Totals.new(grain)
   totals.add_all(@hierarchies, source, filters, :plus)
   prove every group: List<Id>, part: Part {
@@ -188,7 +196,7 @@ pub fn Cube.query(self, grain: Grain, filters: [Filter]) -> (Totals, read Totals
 // Starts to keep a subtotal. Returns false if a table of that grain is stored already.
 pub fn Cube.keep(edit self, grain: Grain) -> Bool {
   proved require covers(@details.grain, grain)
-  claim never panics except [Total.plus, Total.negated]
+  claim never panics
   claim identical(self, Cube { ..old self, subtotals: @subtotals })
   claim grain == @details.grain or any subtotal in @subtotals { subtotal.grain == grain }
 
@@ -213,7 +221,7 @@ pub fn Cube.discard(edit self, grain: Grain) -> Bool {
 // once the hierarchy has changed.
 pub fn Cube.move(edit self, level: Level, member: Id, parent: Id) {
   proved require member < @member_count(level), parent < @member_count(level.above())
-  claim never panics except [Total.plus, Total.negated]
+  claim never panics
 
   // The member has its new parent, and no entry or other parent changes. With the claim on Cube,
   // that says what every subtotal now holds.
@@ -224,6 +232,11 @@ pub fn Cube.move(edit self, level: Level, member: Id, parent: Id) {
   if @parent(level, member) == parent { return }
   filter = Filter { level, members: Set.of([member]) }
   moved = @amounts_to_shift(filter)
+  prove every subtotal in @subtotals { holds_within(subtotal, 1) } by {
+    details_are_plausible(@details)
+    summary_is_plausible(subtotal, @details, @hierarchies, [])
+  }
+
   shift(edit @subtotals, @hierarchies, level, moved, :minus)
   spec between = @subtotals
   @hierarchies[level.dimension].set_parent(level.depth, member, parent)
@@ -253,8 +266,8 @@ pub fn Cube.move(edit self, level: Level, member: Id, parent: Id) {
 // do.
 fn Cube.amounts_to_shift(self, filter: Filter) -> Totals {
   proved require reaches(@details.grain, filter.level)
-  claim never panics except [Total.plus, Total.negated]
-  claim result.has_real_groups(@hierarchies)
+  claim never panics
+  claim result.has_real_groups(@hierarchies) and is_plausible(result)
   claim every subtotal in @subtotals {
     if is_above(subtotal.grain, filter.level) {
       summarizes(result, @details, @hierarchies, [filter])
@@ -277,6 +290,11 @@ fn Cube.amounts_to_shift(self, filter: Filter) -> Totals {
   }
 
   (moved, _) = @query(needed, [filter])
+  proof {
+    details_are_plausible(@details)
+    summary_is_plausible(moved, @details, @hierarchies, [filter])
+  }
+
   moved
 }
 
@@ -287,13 +305,18 @@ fn shift(
   moved: Totals,
   sign: Sign,
 ) {
-  proved require moved.has_real_groups(hierarchies)
+  proved require moved.has_real_groups(hierarchies), is_plausible(moved)
+  proved require every subtotal in subtotals { holds_within(subtotal, 2) }
+  claim every at, subtotal in subtotals {
+    if holds_within((old subtotals)[at], 1) { holds_within(subtotal, 2) }
+  }
+
   proved require every subtotal in subtotals {
     level.dimension < subtotal.grain.size
       and if is_above(subtotal.grain, level) { covers(moved.grain, subtotal.grain) }
   }
 
-  claim never panics except [Total.plus, Total.negated]
+  claim never panics
   claim every at, subtotal in subtotals {
     if is_above((old subtotals)[at].grain, level) {
       subtotal.has_gained((old subtotals)[at], hierarchies, moved, [], sign)

@@ -1,5 +1,6 @@
 // A table of totals by group. The detailed entries are one too, with an entry in each group.
 
+import ./bounds { holds_within, is_plausible, is_within, max_entries, scan_is_within }
 import ./grain { Filter, Grain, covers, falls_in, is_key, lift, passes, reaches }
 import ./hierarchy { Depth, Hierarchy, Id }
 
@@ -27,6 +28,9 @@ pub fn Totals.of(self, group: [Id]) -> Total { @rows.get(group) else nothing }
 // A group that's left with nothing loses its row. One that sums to zero still counts its entries,
 // and so stays.
 pub fn Totals.add(edit self, group: [Id], change: Total) {
+  proved require (@held(group, :sum) + change.sum).abs() < 1 << 127
+  proved require (@held(group, :entries) + change.entries).abs() < 1 << 63
+  claim never panics
   claim @grain == old @grain
   claim every other: List<Id>, part: Part {
     @held(other, part)
@@ -55,8 +59,17 @@ pub fn Totals.add_all(
 ) {
   proved require finer.has_real_groups(hierarchies), covers(finer.grain, @grain)
   proved require every filter in filters { reaches(finer.grain, filter.level) }
+  proved require is_plausible(finer), holds_within(self, 2)
+  claim if holds_within(old self, 1) { holds_within(self, 2) } by {
+    prove every group: List<Id>, part: Part {
+      is_within(finer.beneath(hierarchies, @grain, filters, group, part), part, max_entries)
+    } by {
+      scan_is_within(finer, finer.rows.size, hierarchies, @grain, filters, group, part)
+    }
+  }
+
   claim @has_gained(old self, hierarchies, finer, filters, sign)
-  claim never panics except [Total.plus, Total.negated]
+  claim never panics
 
   var coarse = List<Id>()
   for at in 0..finer.rows.size {
@@ -73,6 +86,11 @@ pub fn Totals.add_all(
     total = finer.rows.value_at(at)
     if passes(hierarchies, group, finer.grain, filters) {
       lift(hierarchies, group, finer.grain, @grain, edit coarse)
+      proof {
+        scan_is_within(finer, at, hierarchies, @grain, filters, coarse, :sum)
+        scan_is_within(finer, at, hierarchies, @grain, filters, coarse, :entries)
+      }
+
       @add(coarse, if sign is :plus { total } else { total.negated() })
     }
   }

@@ -1,0 +1,107 @@
+// Why no total overflows, even partway through a scan or a move. Nothing here runs.
+
+import ./grain { Filter, lifted }
+import ./hierarchy { Depth, Hierarchy, Id, root }
+import ./summary { has_single_entries, rolls_up, summarizes }
+import ./totals { Part, Totals, share }
+
+// A Map holds no more than this.
+pub const max_entries = 1 << 32
+
+// A number is no further from zero than so many entries could add up to.
+pub spec fn is_within(number: Int, part: Part, entries: Int) -> Bool {
+  if part is :sum { number.abs() <= entries * (1 << 63) } else { number.abs() <= entries }
+}
+
+// Each group holds no more than so many full maps could.
+pub spec fn holds_within(totals: Totals, maps: Int) -> Bool {
+  every group: List<Id>, part: Part {
+    is_within(totals.held(group, part), part, maps * max_entries)
+  }
+}
+
+// Each row's sum is one that its entries could have, and all those entries would fit in a map.
+pub spec fn is_plausible(totals: Totals) -> Bool {
+  (every _, total in totals.rows { is_within(total.sum, :sum, total.entries) })
+    and totals.rows.entry_list().sum(row => row.value.entries) <= max_entries
+}
+
+proof fn sum_is_within<T: Exact>(
+  rows: [T],
+  part: Part,
+  number: fn(T) -> Int,
+  entries: fn(T) -> Int,
+) {
+  require every row in rows { is_within(number(row), part, entries(row)) }
+  claim is_within(rows.sum(number), part, rows.sum(entries))
+
+  if rows.size > 0 { sum_is_within(rows[..rows.size - 1], part, number, entries) }
+}
+
+// So no part of a scan of it adds up to more than a full map could.
+pub proof fn scan_is_within(
+  totals: Totals,
+  count: Int,
+  hierarchies: [Hierarchy],
+  to: [Depth],
+  filters: [Filter],
+  group: [Id],
+  part: Part,
+) {
+  require is_plausible(totals), 0 <= count <= totals.rows.size
+
+  spec rows = totals.rows.entry_list()
+  spec scanned =
+    rows[..count].sum(row => share(row, hierarchies, totals.grain, to, filters, group, part))
+  claim is_within(scanned, part, max_entries)
+
+  sum_is_within(
+    rows[..count],
+    part,
+    row => share(row, hierarchies, totals.grain, to, filters, group, part),
+    row => row.value.entries,
+  )
+  prove rows[..count].sum(row => row.value.entries) <= max_entries
+}
+
+pub proof fn details_are_plausible(details: Totals) {
+  require has_single_entries(details)
+  require every _, total in details.rows { Int.min_value() <= total.sum <= Int.max_value() }
+  claim is_plausible(details)
+}
+
+pub proof fn summary_is_plausible(
+  totals: Totals,
+  details: Totals,
+  hierarchies: [Hierarchy],
+  filters: [Filter],
+) {
+  require has_single_entries(details), is_plausible(details), details.grain.size == hierarchies.size
+  require summarizes(totals, details, hierarchies, filters)
+  claim is_plausible(totals) and holds_within(totals, 1)
+
+  prove every group: List<Id>, part: Part {
+    is_within(totals.held(group, part), part, max_entries)
+  } by {
+    scan_is_within(details, details.rows.size, hierarchies, totals.grain, filters, group, part)
+  }
+
+  prove every group, total in totals.rows { is_within(total.sum, :sum, total.entries) } by {
+    sum_is_within(
+      details.rows.entry_list(),
+      :sum,
+      row => share(row, hierarchies, details.grain, totals.grain, filters, group, :sum),
+      row => share(row, hierarchies, details.grain, totals.grain, filters, group, :entries),
+    )
+    prove totals.held(group, :sum) == total.sum and totals.held(group, :entries) == total.entries
+  }
+
+  // Its rows count no more entries than the details do, as the grand total shows.
+  spec top = hierarchies.map(_ => Depth(0))
+  spec everything = hierarchies.map(_ => root)
+  prove every key: List<Id> { lifted(hierarchies, key, totals.grain, top) == everything }
+  rolls_up(totals, details, hierarchies, filters, top, [], everything, :entries)
+  prove totals.rows.entry_list().sum(row => row.value.entries)
+    == totals.beneath(hierarchies, top, [], everything, :entries)
+  scan_is_within(details, details.rows.size, hierarchies, top, filters, everything, :entries)
+}
