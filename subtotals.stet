@@ -3,8 +3,10 @@
 
 pub module
 
+part meaning
+
 import ./answer
-import ./catalog { Catalog }
+import ./catalog { Catalog, are_valid }
 import ./core/cube { Cube }
 import ./core/grain { Grain, Level, is_key, reaches }
 import ./core/hierarchy { Id, root }
@@ -20,7 +22,6 @@ pub type StoredTable = answer.StoredTable
 // Passes the entries that are beneath any of these members. With no members, it passes none.
 pub data Filter { level: Text, members: List<Text> }
 
-// A call that fails leaves the map as it was.
 pub type SubtotalMap { names: Catalog, cube: Cube }
   // The names and the numbers stay in step: they have the same levels, and as many members on each.
   claim @cube.details.grain.size == @names.dimensions.size
@@ -29,9 +30,31 @@ pub type SubtotalMap { names: Catalog, cube: Cube }
   }
   claim every level: Level { @names.member_count(level) == @cube.member_count(level) }
 
+  // A call that's refused changes nothing, and each of the others changes only its own part.
+  claim every pub method {
+    if fails { identical(self, old self) }
+  }
+  claim every pub method { @names.dimensions == old @names.dimensions }
+  claim every pub method except [add_members] { identical(@names, old @names) }
+  claim every pub method except [add_members, move] {
+    identical(@cube.hierarchies, old @cube.hierarchies)
+  }
+  claim every pub method except [set, add, remove] { identical(@cube.details, old @cube.details) }
+  claim every pub method except [keep, discard] { @cube.kept() == (old @cube).kept() }
+
 // Makes an empty map. Other calls name a level without its dimension, so no two levels may have the
 // same name.
 pub fn SubtotalMap.new(dimensions: [Dimension]) -> SubtotalMap fails Problem {
+  claim succeeds == are_valid(dimensions)
+  claim if succeeds {
+    result.names.dimensions == dimensions
+      and result.entry_count() == 0
+      and result.cube.kept().is_empty()
+      and every level: Level { result.names.member_count(level) == 0 }
+  }
+
+  claim never panics
+
   names = Catalog.new(dimensions)
   SubtotalMap { cube: Cube.new(names.level_counts()), names }
 }
@@ -39,8 +62,6 @@ pub fn SubtotalMap.new(dimensions: [Dimension]) -> SubtotalMap fails Problem {
 // Declares each member of a path, such as ["France", "North", "Lille"], that isn't declared yet. A
 // path starts at the coarsest level, and may stop at any. It never moves a member.
 pub fn SubtotalMap.add_members(edit self, dimension: Str, path: [Str]) fails Problem {
-  claim if fails { identical(self, old self) }
-
   levels = @names.levels_of_path(dimension, path)
   for at in 1..path.size {
     member = @names.find_member(levels[at], path[at]) else continue
@@ -78,8 +99,6 @@ pub fn SubtotalMap.parent(self, level: Str, member: Str) -> Str? fails Problem {
 // Puts a member under another member of the level above. Everything that's beneath it goes along,
 // and so do all their amounts.
 pub fn SubtotalMap.move(edit self, level: Str, member: Str, to: Str) fails Problem {
-  claim if fails { identical(self, old self) }
-
   found = @names.level(level)
   id = @names.member(found, member)
   if found.depth == 1 { fail Problem.no_level_above(level) }
@@ -90,51 +109,84 @@ fn SubtotalMap.parent_name(self, level: Level, member: Id) -> Str {
   @names.member_name(level.above(), @cube.parent(level, member))
 }
 
-pub fn SubtotalMap.entry_count(self) -> Size { @cube.entry_count() }
+pub fn SubtotalMap.entry_count(self) -> Size {
+  claim result == @cube.details.rows.size
+  claim never panics
+
+  @cube.entry_count()
+}
 
 // Returns the amount under a key, if it has an entry. A key names a member of each dimension's
 // finest level, in the order that the dimensions were declared, as in ["Lille", "Jan 1"].
-pub fn SubtotalMap.get(self, key: [Str]) -> Int? fails Problem { @cube.get(@names.key(key)) }
+pub fn SubtotalMap.get(self, key: [Str]) -> Int? fails Problem {
+  claim succeeds == @names.knows_key(key)
+  claim if succeeds { @has_amount(key, result) }
+  claim never panics
+
+  @cube.get(@ids_of(key))
+}
 
 // Stores an amount under a key, in place of any that's there. An amount of 0 is an entry too.
 pub fn SubtotalMap.set(edit self, key: [Str], amount: Int) fails Problem {
-  claim if fails { identical(self, old self) }
+  claim succeeds == @names.knows_key(key)
+  claim if succeeds { @get(key) == amount }
+  claim @differs_only_at(old self, key)
+  claim never panics
 
-  @cube.put(@names.key(key), amount)
+  @cube.put(@ids_of(key), amount)
 }
 
 // Adds to the amount under a key. A key that has no entry gets one.
 pub fn SubtotalMap.add(edit self, key: [Str], amount: Int) fails Problem {
-  claim if fails { identical(self, old self) }
+  spec exact = ((old self).get(key) else 0) + amount
+  claim succeeds == (@names.knows_key(key) and Int.min_value() <= exact <= Int.max_value())
+  claim if succeeds { @get(key) == exact }
+  claim @differs_only_at(old self, key)
+  claim never panics
 
-  ids = @names.key(key)
+  ids = @ids_of(key)
   sum = (@cube.get(ids) else 0).checked_add(amount) else fail Problem.amount_out_of_range
   @cube.put(ids, sum)
 }
 
 // Removes a key's entry and returns its amount, or returns none if it had no entry.
 pub fn SubtotalMap.remove(edit self, key: [Str]) -> ignorable Int? fails Problem {
-  claim if fails { identical(self, old self) }
+  claim succeeds == @names.knows_key(key)
+  claim if succeeds { result == (old self).get(key) and @get(key) is none }
+  claim @differs_only_at(old self, key)
+  claim never panics
 
-  ids = @names.key(key)
+  ids = @ids_of(key)
   amount = try @cube.get(ids)
   @cube.put(ids, none)
   amount
 }
 
+fn SubtotalMap.ids_of(self, key: [Str]) -> List<Id> fails Problem {
+  claim succeeds == @names.knows_key(key)
+  claim if succeeds {
+    @names.spells(result, key) and is_key(@cube.hierarchies, result, @cube.details.grain)
+  }
+
+  claim never panics
+
+  ids = @names.key(key)
+  prove every dimension, depth in @cube.details.grain {
+    ids[dimension] < @names.member_count(Level { dimension, depth })
+  }
+
+  ids
+}
+
 // Starts to keep the subtotals for a combination of levels, such as ["country", "month"]. Any other
 // dimension is totaled as a whole. Returns false if that table is stored already.
 pub fn SubtotalMap.keep(edit self, levels: [Str]) -> ignorable Bool fails Problem {
-  claim if fails { identical(self, old self) }
-
   @cube.keep(@grain_of(levels))
 }
 
 // Stops keeping the subtotals for a combination of levels. Returns false if they weren't kept. The
 // detailed entries are never discarded.
 pub fn SubtotalMap.discard(edit self, levels: [Str]) -> ignorable Bool fails Problem {
-  claim if fails { identical(self, old self) }
-
   @cube.discard(@grain_of(levels))
 }
 

@@ -32,6 +32,7 @@ pub type Cube {
   claim every pub method except [add_member] {
     every level: Level { @member_count(level) == (old self).member_count(level) }
   }
+  claim every pub method except [keep, discard] { @kept() == (old self).kept() }
 
 // Makes an empty cube, given the number of levels in each dimension.
 pub fn Cube.new(level_counts: [Size]) -> Cube {
@@ -69,6 +70,7 @@ pub fn Cube.add_member(edit self, level: Level, parent: Id) {
 pub fn Cube.entry_count(self) -> Size { @details.rows.size }
 
 pub fn Cube.get(self, key: [Id]) -> Int? {
+  claim result == @details.rows.get(key)?.sum
   claim never panics
 
   total = try @details.rows.get(key)
@@ -335,3 +337,6 @@ pub spec fn Cube.member_count(self, level: Level) -> Int {
   hierarchy = @hierarchies.get(level.dimension) else return 0
   if level.depth == 0 { 0 } else { hierarchy.parents_at(level.depth).size }
 }
+
+// The grains of the subtotals, in the order that they were kept.
+pub spec fn Cube.kept(self) -> [Grain] { @subtotals.map(subtotal => subtotal.grain) }
