@@ -81,8 +81,8 @@ pub fn Catalog.levels_of_path(self, dimension: Str, path: [Str]) -> List<Level> 
 }
 
 pub fn Catalog.level(self, name: Str) -> Level {
-  claim succeeds == any level: Level { name_in(@dimensions, level) == name }
-  claim if succeeds { name_in(@dimensions, result) == name }
+  claim succeeds == (@level_named(name) is not none)
+  claim if succeeds { result == @level_named(name) }
   claim never panics
 
   @levels.get(name) else fail Problem.unknown_level(name)
@@ -186,6 +186,12 @@ spec fn indexes(levels: Map<Text, Level>, dimensions: [Dimension], whole: Int, e
 
 pub spec fn Catalog.has_level(self, level: Level) -> Bool {
   name_in(@dimensions, level) is not none
+}
+
+pub spec fn Catalog.level_named(self, name: Str) -> Level? {
+  claim every level: Level { (result == level) == (name_in(@dimensions, level) == name) }
+
+  @levels.get(name)
 }
 
 pub spec fn Catalog.member_count(self, level: Level) -> Int {

@@ -3,6 +3,61 @@
 
 part of subtotals
 
+spec fn SubtotalMap.has_member(self, level: Level, name: Str) -> Bool {
+  @names.id_of(level, name) is not none
+}
+
+spec fn SubtotalMap.parent_id(self, level: Level, member: Int) -> Id {
+  hierarchy = @cube.hierarchies.get(level.dimension) else return root
+  hierarchy.parents_at(level.depth).get(member) else root
+}
+
+// The member is directly under this member of the level above.
+spec fn SubtotalMap.is_under(self, level: Level, member: Str, parent: Str) -> Bool {
+  level.depth > 1
+    and @names.id_of(level, member) is some(id)
+    and @names.id_of(level.above(), parent) == @parent_id(level, id)
+}
+
+// The path isn't too long for the dimension, and none of its members is under another parent.
+spec fn SubtotalMap.has_room_for(self, dimension: Size, path: [Str]) -> Bool {
+  @names.dimensions.get(dimension) is some(each)
+    and path.size <= each.levels.size
+    and every at in 1..path.size {
+      level = Level { dimension, depth: at + 1 }
+      not @has_member(level, path[at]) or @is_under(level, path[at], path[at - 1])
+    }
+}
+
+// Each name in the path is a member, and is under the one before it.
+spec fn SubtotalMap.has_path(self, dimension: Size, path: [Str]) -> Bool {
+  @has_room_for(dimension, path)
+    and every at, name in path { @has_member(Level { dimension, depth: at + 1 }, name) }
+}
+
+// Any member that's new since `before` is in the path.
+spec fn SubtotalMap.has_only_gained(
+  self,
+  before: SubtotalMap,
+  dimension: Size,
+  path: [Str],
+) -> Bool {
+  every level: Level, name: Text {
+    if @has_member(level, name) and not before.has_member(level, name) {
+      level.dimension == dimension and path.get(level.depth - 1) == name
+    }
+  }
+}
+
+// Each member of `before` has kept its place in its level's order, and its parent.
+spec fn SubtotalMap.keeps_members(self, before: SubtotalMap) -> Bool {
+  every level: Level, name: Text {
+    if before.names.id_of(level, name) is some(id) {
+      @names.id_of(level, name) == id and @parent_id(level, id) == before.parent_id(level, id)
+    }
+  }
+}
+
 // The entry that these names spell has this amount, or there's no such entry and it's none.
 spec fn SubtotalMap.has_amount(self, key: [Str], amount: Int?) -> Bool {
   every ids: List<Id> {

@@ -10,6 +10,7 @@ import ./catalog { Catalog, are_valid }
 import ./core/cube { Cube }
 import ./core/grain { Grain, Level, is_key, reaches }
 import ./core/hierarchy { Id, root }
+import ./core/summary { moves_only }
 import ./core/totals { Totals }
 import ./problem
 
@@ -62,8 +63,24 @@ pub fn SubtotalMap.new(dimensions: [Dimension]) -> SubtotalMap fails Problem {
 // Declares each member of a path, such as ["France", "North", "Lille"], that isn't declared yet. A
 // path starts at the coarsest level, and may stop at any. It never moves a member.
 pub fn SubtotalMap.add_members(edit self, dimension: Str, path: [Str]) fails Problem {
+  claim succeeds == any index, each in @names.dimensions {
+    each.name == dimension and (old self).has_room_for(index, path)
+  }
+
+  claim every index, each in @names.dimensions {
+    if succeeds and each.name == dimension {
+      @has_path(index, path) and @has_only_gained(old self, index, path)
+    }
+  }
+
+  claim @keeps_members(old self)
+  claim never panics
+
   levels = @names.levels_of_path(dimension, path)
+  spec index = Size(@names.dimensions.find_where(each => each.name == dimension) else 0)
   for at in 1..path.size {
+    invariant @has_room_for(index, path[..min(at, path.size)])
+
     member = @names.find_member(levels[at], path[at]) else continue
     parent = @parent_name(levels[at], member)
     if parent != path[at - 1] {
@@ -72,13 +89,43 @@ pub fn SubtotalMap.add_members(edit self, dimension: Str, path: [Str]) fails Pro
   }
 
   var parent = root
-  for at, level in levels { parent = @declare(level, path[at], parent) }
+  for at, level in levels {
+    invariant @names.dimensions == old @names.dimensions
+    invariant identical(@cube.details, old @cube.details) and @cube.kept() == (old @cube).kept()
+    invariant @keeps_members(old self)
+    invariant @has_path(index, path[..at])
+    invariant @has_only_gained(old self, index, path[..at])
+    invariant if at == 0 {
+      parent == root
+    } else {
+      parent == @names.id_of(levels[at - 1], path[at - 1])
+    }
+
+    parent = @declare(level, path[at], parent)
+  }
 }
 
 // Returns a member's id, and first adds it under this parent if it's new.
 fn SubtotalMap.declare(edit self, level: Level, name: Str, parent: Id) -> Id {
   proved require @names.has_level(level)
+  proved require if level.depth == 1 {
+    parent == root
+  } else {
+    parent < @names.member_count(level.above())
+  }
+
   claim @names.dimensions == old @names.dimensions
+  claim identical(@cube.details, old @cube.details) and @cube.kept() == (old @cube).kept()
+  claim result == @names.id_of(level, name)
+  claim (old self).has_member(level, name) or @parent_id(level, result) == parent
+  claim @keeps_members(old self)
+  claim every other: Level, member: Text {
+    if @has_member(other, member) {
+      (old self).has_member(other, member) or (other == level and member == name)
+    }
+  }
+
+  claim never panics
 
   if @names.add_member(level, name) { @cube.add_member(level, parent) }
   @names.find_member(level, name) else panic("the member was just added")
@@ -86,11 +133,26 @@ fn SubtotalMap.declare(edit self, level: Level, name: Str, parent: Id) -> Id {
 
 // Lists a level's members, in the order that they were declared.
 pub fn SubtotalMap.members(self, level: Str) -> List<Text> fails Problem {
+  claim succeeds == (@names.level_named(level) is not none)
+  claim if succeeds and @names.level_named(level) is some(named) {
+    result.size == @names.member_count(named)
+      and every id, name in result { @names.id_of(named, name) == id }
+  }
+
+  claim never panics
+
   @names.members_of(@names.level(level)).keys()
 }
 
 // Returns the member that this one is under, or none on a dimension's coarsest level.
 pub fn SubtotalMap.parent(self, level: Str, member: Str) -> Str? fails Problem {
+  claim succeeds == (@names.level_named(level) is some(named) and @has_member(named, member))
+  claim if succeeds and @names.level_named(level) is some(named) {
+    if result is some(parent) { @is_under(named, member, parent) } else { named.depth == 1 }
+  }
+
+  claim never panics
+
   found = @names.level(level)
   id = @names.member(found, member)
   if found.depth == 1 { none } else { @parent_name(found, id) }
@@ -99,6 +161,20 @@ pub fn SubtotalMap.parent(self, level: Str, member: Str) -> Str? fails Problem {
 // Puts a member under another member of the level above. Everything that's beneath it goes along,
 // and so do all their amounts.
 pub fn SubtotalMap.move(edit self, level: Str, member: Str, to: Str) fails Problem {
+  claim succeeds
+    == (@names.level_named(level) is some(named)
+      and named.depth > 1
+      and @has_member(named, member)
+      and @has_member(named.above(), to))
+  claim if succeeds { @parent(level, member) == to }
+  claim if succeeds
+      and @names.level_named(level) is some(named)
+      and @names.id_of(named, member) is some(moved) {
+    moves_only(old @cube.hierarchies, @cube.hierarchies, named, Id(moved))
+  }
+
+  claim never panics
+
   found = @names.level(level)
   id = @names.member(found, member)
   if found.depth == 1 { fail Problem.no_level_above(level) }
@@ -106,6 +182,10 @@ pub fn SubtotalMap.move(edit self, level: Str, member: Str, to: Str) fails Probl
 }
 
 fn SubtotalMap.parent_name(self, level: Level, member: Id) -> Str {
+  proved require level.depth > 1, member < @names.member_count(level)
+  claim @names.id_of(level.above(), result) == @parent_id(level, member)
+  claim never panics
+
   @names.member_name(level.above(), @cube.parent(level, member))
 }
 
