@@ -58,6 +58,39 @@ spec fn SubtotalMap.keeps_members(self, before: SubtotalMap) -> Bool {
   }
 }
 
+spec fn SubtotalMap.knows_levels(self, levels: [Str]) -> Bool {
+  every name in levels { @names.level_named(name) is not none }
+}
+
+// A table of this grain tells apart the members of the level that has this name.
+spec fn SubtotalMap.tells_apart(self, grain: Grain, level: Str) -> Bool {
+  @names.level_named(level) is some(named) and reaches(grain, named)
+}
+
+// In each dimension, the grain has the finest of these levels, or else none.
+spec fn SubtotalMap.is_grain_of(self, grain: Grain, levels: [Str]) -> Bool {
+  grain.size == @names.dimensions.size
+    and (every name in levels { @tells_apart(grain, name) })
+    and every dimension, depth in grain {
+      depth == 0 or any name in levels { @names.level_named(name) == Level { dimension, depth } }
+    }
+}
+
+spec fn SubtotalMap.stored(self) -> [Totals] { @cube.subtotals + [@cube.details] }
+
+// The names of a grain's levels in the first `count` dimensions.
+spec fn SubtotalMap.level_names(self, grain: Grain, count: Int) -> [Text] {
+  if not 0 < count <= grain.size { return [] }
+  name = name_in(@names.dimensions, Level { dimension: count - 1, depth: grain[count - 1] })
+  @level_names(grain, count - 1) + if name is some(found) { [found] } else { [] }
+}
+
+spec fn SubtotalMap.describes(self, description: StoredTable, stored: Totals) -> Bool {
+  description.levels == @level_names(stored.grain, stored.grain.size)
+    and description.row_count == stored.rows.size
+    and description.is_detailed == (stored.grain == @cube.details.grain)
+}
+
 // The entry that these names spell has this amount, or there's no such entry and it's none.
 spec fn SubtotalMap.has_amount(self, key: [Str], amount: Int?) -> Bool {
   every ids: List<Id> {

@@ -6,9 +6,9 @@ pub module
 part meaning
 
 import ./answer
-import ./catalog { Catalog, are_valid }
+import ./catalog { Catalog, are_valid, name_in }
 import ./core/cube { Cube }
-import ./core/grain { Grain, Level, is_key, reaches }
+import ./core/grain { Grain, Level, covers, is_key, reaches }
 import ./core/hierarchy { Id, root }
 import ./core/summary { moves_only }
 import ./core/totals { Totals }
@@ -261,17 +261,38 @@ fn SubtotalMap.ids_of(self, key: [Str]) -> List<Id> fails Problem {
 // Starts to keep the subtotals for a combination of levels, such as ["country", "month"]. Any other
 // dimension is totaled as a whole. Returns false if that table is stored already.
 pub fn SubtotalMap.keep(edit self, levels: [Str]) -> ignorable Bool fails Problem {
+  spec kept = (old @cube).kept()
+  claim succeeds == @knows_levels(levels)
+  claim if succeeds and (old self).grain_of(levels) returns grain {
+    result == (grain != @cube.details.grain and not kept.has(grain))
+      and @cube.kept() == kept + if result { [grain] } else { [] }
+  }
+
+  claim never panics
+
   @cube.keep(@grain_of(levels))
 }
 
 // Stops keeping the subtotals for a combination of levels. Returns false if they weren't kept. The
 // detailed entries are never discarded.
 pub fn SubtotalMap.discard(edit self, levels: [Str]) -> ignorable Bool fails Problem {
+  spec kept = (old @cube).kept()
+  claim succeeds == @knows_levels(levels)
+  claim if succeeds and (old self).grain_of(levels) returns grain {
+    result == kept.has(grain) and @cube.kept() == kept.filter(other => other != grain)
+  }
+
+  claim never panics
+
   @cube.discard(@grain_of(levels))
 }
 
 // Lists the subtotals in the order that they were kept, and then the detailed entries.
 pub fn SubtotalMap.tables(self) -> List<StoredTable> {
+  claim result.size == @stored().size
+    and every at, stored in @stored() { @describes(result[at], stored) }
+  claim never panics
+
   @cube.subtotals.map(subtotal => @describe(subtotal)) + [@describe(@cube.details)]
 }
 
@@ -289,7 +310,14 @@ pub fn SubtotalMap.query(self, by: [Str], filters: [Filter] = []) -> Answer fail
   Answer.new(rows, @describe(source))
 }
 
-fn SubtotalMap.grain_of(self, levels: [Str]) -> Grain {
+fn SubtotalMap.grain_of(self, levels: [Str]) -> Grain fails Problem {
+  claim succeeds == @knows_levels(levels)
+  claim if succeeds {
+    @is_grain_of(result, levels) and covers(@cube.details.grain, result)
+  }
+
+  claim never panics
+
   @cube.grain_of(levels.map(name => @names.level(name)))
 }
 
@@ -300,8 +328,14 @@ fn SubtotalMap.label(self, group: [Id], group_grain: Grain, level: Level) -> Tex
 }
 
 fn SubtotalMap.describe(self, stored: Totals) -> StoredTable {
+  proved require covers(@cube.details.grain, stored.grain)
+  claim @describes(result, stored)
+  claim never panics
+
   var levels = List<Text>()
   for dimension, depth in stored.grain {
+    invariant levels == @level_names(stored.grain, dimension)
+
     if depth > 0 { levels.push(@names.level_name(Level { dimension, depth })) }
   }
 

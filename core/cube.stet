@@ -28,6 +28,12 @@ pub type Cube {
   // Every subtotal equals the sum of the detailed entries beneath it.
   claim every subtotal in @subtotals { summarizes(subtotal, @details, @hierarchies, []) }
 
+  // No table is stored twice.
+  claim every later, subtotal in @subtotals {
+    subtotal.grain != @details.grain
+      and every earlier in 0..later { @subtotals[earlier].grain != subtotal.grain }
+  }
+
   claim every pub method { @details.grain == old @details.grain }
   claim every pub method except [add_member] {
     every level: Level { @member_count(level) == (old self).member_count(level) }
@@ -201,6 +207,8 @@ pub fn Cube.keep(edit self, grain: Grain) -> Bool {
   claim never panics
   claim identical(self, Cube { ..old self, subtotals: @subtotals })
   claim grain == @details.grain or any subtotal in @subtotals { subtotal.grain == grain }
+  claim result == (grain != @details.grain and not (old self).kept().has(grain))
+  claim @kept() == (old self).kept() + if result { [grain] } else { [] }
 
   if grain == @details.grain or @subtotals.any(subtotal => subtotal.grain == grain) { return false }
   (totals, _) = @query(grain, [])
@@ -213,6 +221,8 @@ pub fn Cube.discard(edit self, grain: Grain) -> Bool {
   claim identical(self, Cube { ..old self, subtotals: @subtotals })
   claim result == (old @subtotals).any(subtotal => subtotal.grain == grain)
   claim @subtotals.size == old @subtotals.size - Int(result)
+  claim @kept() == (old self).kept().filter(other => other != grain)
+  claim never panics
 
   at = @subtotals.find_where(subtotal => subtotal.grain == grain) else return false
   _ = @subtotals.remove(at)
