@@ -8,13 +8,15 @@ pub data Row { labels: List<Text>, sum: i128, entries: Int }
 // dimensions, and leave out a dimension that's totaled as a whole.
 pub data StoredTable { levels: List<Text>, row_count: Size, is_detailed: Bool }
 
-// The rows are sorted by their labels, byte by byte. `source` is the table that they came from.
+// The rows are sorted by their labels, byte by byte, and no two have the same ones. `source` is the
+// table that they came from.
 pub type Answer { pub readonly rows: List<Row>, pub readonly source: StoredTable }
   claim every later in 0..@rows.size {
-    every earlier in 0..later { @rows[earlier].labels <= @rows[later].labels }
+    every earlier in 0..later { @rows[earlier].labels < @rows[later].labels }
   }
 
 internal fn Answer.new(take rows: List<Row>, take source: StoredTable) -> Answer {
+  proved require rows.all_distinct(row => row.labels)
   claim is_permutation(result.rows, old rows) and result.source == old source
   claim never panics
 

@@ -91,6 +91,54 @@ spec fn SubtotalMap.describes(self, description: StoredTable, stored: Totals) ->
     and description.is_detailed == (stored.grain == @cube.details.grain)
 }
 
+spec fn SubtotalMap.knows_filter(self, filter: Filter) -> Bool {
+  @names.level_named(filter.level) is some(named)
+    and every name in filter.members { @has_member(named, name) }
+}
+
+// Following parents up from a group of this grain leads to this member of this level.
+spec fn SubtotalMap.is_beneath(self, group: [Id], grain: Grain, level: Str, member: Str) -> Bool {
+  @names.level_named(level) is some(named)
+    and @names.id_of(named, member)
+      == member_over(@cube.hierarchies, group, grain, named.dimension, named.depth)
+}
+
+spec fn SubtotalMap.has_labels(self, group: [Id], grain: Grain, by: [Str], labels: [Text]) -> Bool {
+  labels.size == by.size and every at, level in by { @is_beneath(group, grain, level, labels[at]) }
+}
+
+// An entry is beneath some member of every filter.
+spec fn SubtotalMap.passes(self, key: [Id], filters: [Filter]) -> Bool {
+  every filter in filters {
+    any member in filter.members { @is_beneath(key, @cube.details.grain, filter.level, member) }
+  }
+}
+
+spec fn SubtotalMap.counts_in(self, key: [Id], row: Row, by: [Str], filters: [Filter]) -> Bool {
+  @passes(key, filters) and @has_labels(key, @cube.details.grain, by, row.labels)
+}
+
+// Each row has the sum and the number of the entries that count in it, of which there's at least
+// one. Each entry that passes the filters counts in some row.
+spec fn SubtotalMap.answers(self, rows: [Row], by: [Str], filters: [Filter]) -> Bool {
+  (every row in rows { @adds_up(row, by, filters) }) and every key, _ in @cube.details.rows {
+    if @passes(key, filters) {
+      any row in rows { @counts_in(key, row, by, filters) }
+    }
+  }
+}
+
+spec fn SubtotalMap.adds_up(self, row: Row, by: [Str], filters: [Filter]) -> Bool {
+  entries = @cube.details.rows.entry_list()
+  row.entries > 0
+    and row.entries == entries.sum(entry => Int(@counts_in(entry.key, row, by, filters)))
+    and row.sum == entries.sum(entry => if @counts_in(entry.key, row, by, filters) {
+      entry.value.sum
+    } else {
+      0
+    })
+}
+
 // The entry that these names spell has this amount, or there's no such entry and it's none.
 spec fn SubtotalMap.has_amount(self, key: [Str], amount: Int?) -> Bool {
   every ids: List<Id> {

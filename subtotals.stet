@@ -3,15 +3,17 @@
 
 pub module
 
-part meaning
+part meaning, proofs/queries
 
 import ./answer
 import ./catalog { Catalog, are_valid, name_in }
 import ./core/cube { Cube }
-import ./core/grain { Grain, Level, covers, is_key, reaches }
-import ./core/hierarchy { Id, root }
-import ./core/summary { moves_only }
-import ./core/totals { Totals }
+import ./core/grain {
+  Grain, Level, covers, falls_in, is_key, is_selected, lifted, member_over, reaches,
+}
+import ./core/hierarchy { Id, climbs_in_stages, root }
+import ./core/summary { has_occupied_groups, moves_only, summarizes }
+import ./core/totals { Part, Totals, share }
 import ./problem
 
 pub type Answer = answer.Answer
@@ -299,15 +301,44 @@ pub fn SubtotalMap.tables(self) -> List<StoredTable> {
 // Totals the entries that pass every filter, in a group for each combination of the members of the
 // levels `by`. With no levels, they're all in one group.
 pub fn SubtotalMap.query(self, by: [Str], filters: [Filter] = []) -> Answer fails Problem {
-  levels = by.map(name => @names.level(name))
-  (totals, source) = @cube.query(@cube.grain_of(levels), filters.map(filter => @numbered(filter)))
-  rows = totals.rows.map((group, total) => Row {
-    labels: levels.map(level => @label(group, totals.grain, level)),
+  claim succeeds == (@knows_levels(by) and every filter in filters { @knows_filter(filter) })
+  claim if succeeds { @answers(result.rows, by, filters) }
+  claim never panics
+
+  wanted = @grain_of(by)
+  numbered = filters.map(filter => @numbered(filter))
+  (totals, source) = @cube.query(wanted, numbered)
+  rows = @rows_of(totals, by.map(name => @names.level(name)))
+  proof rows_answer(self, rows, totals, by, filters, numbered)
+  proof rows_are_distinct(self, rows, totals, by)
+  Answer.new(rows, @describe(source))
+}
+
+fn SubtotalMap.rows_of(self, totals: Totals, levels: [Level]) -> List<Row> {
+  proved require totals.has_real_groups(@cube.hierarchies)
+  proved require every level in levels { @names.has_level(level) and reaches(totals.grain, level) }
+  claim result.size == totals.rows.size and every at, entry in totals.rows.entry_list() {
+    result[at].sum == entry.value.sum
+      and result[at].entries == entry.value.entries
+      and @are_over(result[at].labels, levels, entry.key, totals.grain)
+  }
+
+  claim never panics
+
+  totals.rows.map((group, total) => Row {
+    labels: @labels(group, totals.grain, levels),
     sum: total.sum,
     entries: total.entries,
   })
+}
 
-  Answer.new(rows, @describe(source))
+fn SubtotalMap.labels(self, group: [Id], group_grain: Grain, levels: [Level]) -> List<Text> {
+  proved require is_key(@cube.hierarchies, group, group_grain)
+  proved require every level in levels { @names.has_level(level) and reaches(group_grain, level) }
+  claim @are_over(result, levels, group, group_grain)
+  claim never panics
+
+  levels.map(level => @label(group, group_grain, level))
 }
 
 fn SubtotalMap.grain_of(self, levels: [Str]) -> Grain fails Problem {
@@ -323,6 +354,10 @@ fn SubtotalMap.grain_of(self, levels: [Str]) -> Grain fails Problem {
 
 fn SubtotalMap.label(self, group: [Id], group_grain: Grain, level: Level) -> Text {
   proved require is_key(@cube.hierarchies, group, group_grain), reaches(group_grain, level)
+  proved require @names.has_level(level)
+  claim @names.id_of(level, result)
+    == member_over(@cube.hierarchies, group, group_grain, level.dimension, level.depth)
+  claim never panics
 
   @names.member_name(level, @cube.member_at(group, group_grain, level))
 }
@@ -343,7 +378,11 @@ fn SubtotalMap.describe(self, stored: Totals) -> StoredTable {
   StoredTable { levels, row_count: stored.rows.size, is_detailed }
 }
 
-fn SubtotalMap.numbered(self, filter: Filter) -> grain.Filter {
+fn SubtotalMap.numbered(self, filter: Filter) -> grain.Filter fails Problem {
+  claim succeeds == @knows_filter(filter)
+  claim if succeeds { @is_numbered(filter, result) }
+  claim never panics
+
   level = @names.level(filter.level)
   grain.Filter { level, members: Set.of(filter.members.map(name => @names.member(level, name))) }
 }

@@ -1,6 +1,6 @@
 // How finely a table is grouped, and how its groups fall into coarser ones.
 
-import ./hierarchy { Depth, Hierarchy, Id, root }
+import ./hierarchy { Depth, Hierarchy, Id, ancestor_exists, root }
 
 // One level of one dimension.
 pub data Level { dimension: Size, depth: Depth }
@@ -72,6 +72,15 @@ pub fn lift(hierarchies: [Hierarchy], group: [Id], from: Grain, to: Grain, edit 
 pub fn member_at(hierarchies: [Hierarchy], group: [Id], grain: Grain, level: Level) -> Id {
   proved require is_key(hierarchies, group, grain), reaches(grain, level)
   claim result == member_over(hierarchies, group, grain, level.dimension, level.depth)
+  claim hierarchies[level.dimension].has(level.depth, result) by {
+    ancestor_exists(
+      hierarchies[level.dimension],
+      group[level.dimension],
+      grain[level.dimension],
+      level.depth,
+    )
+  }
+
   claim never panics
 
   dimension = level.dimension
