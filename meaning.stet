@@ -76,8 +76,6 @@ spec fn SubtotalMap.is_grain_of(self, grain: Grain, levels: [Str]) -> Bool {
     }
 }
 
-spec fn SubtotalMap.stored(self) -> [Totals] { @cube.subtotals + [@cube.details] }
-
 // The names of a grain's levels in the first `count` dimensions.
 spec fn SubtotalMap.level_names(self, grain: Grain, count: Int) -> [Text] {
   if not 0 < count <= grain.size { return [] }
@@ -94,6 +92,22 @@ spec fn SubtotalMap.describes(self, description: StoredTable, stored: Totals) ->
 spec fn SubtotalMap.knows_filter(self, filter: Filter) -> Bool {
   @names.level_named(filter.level) is some(named)
     and every name in filter.members { @has_member(named, name) }
+}
+
+spec fn SubtotalMap.can_answer(self, grain: Grain, by: [Str], filters: [Filter]) -> Bool {
+  (every level in by { @tells_apart(grain, level) })
+    and every filter in filters { @tells_apart(grain, filter.level) }
+}
+
+// Of the stored tables that can answer, this is the first with the fewest rows.
+spec fn SubtotalMap.is_best(self, chosen: Totals, by: [Str], filters: [Filter]) -> Bool {
+  @can_answer(chosen.grain, by, filters) and any place, stored in @cube.stored() {
+    identical(stored, chosen) and every at, other in @cube.stored() {
+      if @can_answer(other.grain, by, filters) {
+        (chosen.rows.size, place) <= (other.rows.size, at)
+      }
+    }
+  }
 }
 
 // Following parents up from a group of this grain leads to this member of this level.

@@ -291,8 +291,8 @@ pub fn SubtotalMap.discard(edit self, levels: [Str]) -> ignorable Bool fails Pro
 
 // Lists the subtotals in the order that they were kept, and then the detailed entries.
 pub fn SubtotalMap.tables(self) -> List<StoredTable> {
-  claim result.size == @stored().size
-    and every at, stored in @stored() { @describes(result[at], stored) }
+  claim result.size == @cube.stored().size
+    and every at, stored in @cube.stored() { @describes(result[at], stored) }
   claim never panics
 
   @cube.subtotals.map(subtotal => @describe(subtotal)) + [@describe(@cube.details)]
@@ -303,10 +303,21 @@ pub fn SubtotalMap.tables(self) -> List<StoredTable> {
 pub fn SubtotalMap.query(self, by: [Str], filters: [Filter] = []) -> Answer fails Problem {
   claim succeeds == (@knows_levels(by) and every filter in filters { @knows_filter(filter) })
   claim if succeeds { @answers(result.rows, by, filters) }
+
+  // It scans one table, which is the best one, and the one that it names.
+  claim Totals.add_all.calls.size <= 1
+  claim before Totals.add_all(finer: scanned) { @is_best(scanned, by, filters) }
+  claim if succeeds {
+    any stored in @cube.stored() {
+      @is_best(stored, by, filters) and @describes(result.source, stored)
+    }
+  }
+
   claim never panics
 
   wanted = @grain_of(by)
   numbered = filters.map(filter => @numbered(filter))
+  proof source_is_best(self, wanted, by, filters, numbered)
   (totals, source) = @cube.query(wanted, numbered)
   rows = @rows_of(totals, by.map(name => @names.level(name)))
   proof rows_answer(self, rows, totals, by, filters, numbered)

@@ -142,13 +142,22 @@ pub fn Cube.source(self, grain: Grain, filters: [Filter]) -> read Totals {
   }
 
   claim result.rows.size <= @details.rows.size
+  claim every at, stored in @stored() {
+    if identical(stored, result) {
+      every earlier in @stored()[..at] {
+        if can_answer(earlier.grain, grain, filters) { result.rows.size < earlier.rows.size }
+      }
+    }
+  }
+
   claim never panics
 
   var best: Size? = none
   for index, subtotal in @subtotals {
     invariant every earlier in 0..index {
       if can_answer(@subtotals[earlier].grain, grain, filters) {
-        best is some(at) and @subtotals[at].rows.size <= @subtotals[earlier].rows.size
+        best is some(at)
+          and (@subtotals[at].rows.size, at) <= (@subtotals[earlier].rows.size, earlier)
       }
     }
 
@@ -350,3 +359,5 @@ pub spec fn Cube.member_count(self, level: Level) -> Int {
 
 // The grains of the subtotals, in the order that they were kept.
 pub spec fn Cube.kept(self) -> [Grain] { @subtotals.map(subtotal => subtotal.grain) }
+
+pub spec fn Cube.stored(self) -> [Totals] { @subtotals + [@details] }

@@ -171,3 +171,20 @@ proof fn rows_answer(
     }
   }
 }
+
+proof fn source_is_best(
+  map: SubtotalMap,
+  wanted: Grain,
+  by: [Str],
+  filters: [Filter],
+  numbered: [grain.Filter],
+) {
+  require map.is_grain_of(wanted, by), numbered.size == filters.size
+  require every at, filter in filters { map.is_numbered(filter, numbered[at]) }
+  require summary.can_answer(map.cube.details.grain, wanted, numbered)
+  claim map.is_best(map.cube.source(wanted, numbered), by, filters)
+
+  prove every stored in map.cube.stored() {
+    map.can_answer(stored.grain, by, filters) == summary.can_answer(stored.grain, wanted, numbered)
+  }
+}
