@@ -33,6 +33,7 @@ pub fn Answer.sum_of(self, labels: [Str]) -> i128? {
   }
 
   claim never panics
+  claim terminates
 
   wanted: List<Text> = labels.map(label => copy label)
   row = try @rows.get(@rows.partition_point(row => row.labels < wanted))

@@ -57,6 +57,7 @@ pub fn SubtotalMap.new(dimensions: [Dimension]) -> SubtotalMap fails Problem {
   }
 
   claim never panics
+  claim terminates
 
   names = Catalog.new(dimensions)
   SubtotalMap { cube: Cube.new(names.level_counts()), names }
@@ -77,6 +78,7 @@ pub fn SubtotalMap.add_members(edit self, dimension: Str, path: [Str]) fails Pro
 
   claim @keeps_members(old self)
   claim never panics
+  claim terminates
 
   levels = @names.levels_of_path(dimension, path)
   spec index = Size(@names.dimensions.find_where(each => each.name == dimension) else 0)
@@ -142,6 +144,7 @@ pub fn SubtotalMap.members(self, level: Str) -> List<Text> fails Problem {
   }
 
   claim never panics
+  claim terminates
 
   @names.members_of(@names.level(level)).keys()
 }
@@ -154,6 +157,7 @@ pub fn SubtotalMap.parent(self, level: Str, member: Str) -> Str? fails Problem {
   }
 
   claim never panics
+  claim terminates
 
   found = @names.level(level)
   id = @names.member(found, member)
@@ -176,6 +180,7 @@ pub fn SubtotalMap.move(edit self, level: Str, member: Str, to: Str) fails Probl
   }
 
   claim never panics
+  claim terminates
 
   found = @names.level(level)
   id = @names.member(found, member)
@@ -194,6 +199,7 @@ fn SubtotalMap.parent_name(self, level: Level, member: Id) -> Str {
 pub fn SubtotalMap.entry_count(self) -> Size {
   claim result == @cube.details.rows.size
   claim never panics
+  claim terminates
 
   @cube.entry_count()
 }
@@ -204,6 +210,7 @@ pub fn SubtotalMap.get(self, key: [Str]) -> Int? fails Problem {
   claim succeeds == @names.knows_key(key)
   claim if succeeds { @has_amount(key, result) }
   claim never panics
+  claim terminates
 
   @cube.get(@ids_of(key))
 }
@@ -214,6 +221,7 @@ pub fn SubtotalMap.set(edit self, key: [Str], amount: Int) fails Problem {
   claim if succeeds { @get(key) == amount }
   claim @differs_only_at(old self, key)
   claim never panics
+  claim terminates
 
   @cube.put(@ids_of(key), amount)
 }
@@ -225,6 +233,7 @@ pub fn SubtotalMap.add(edit self, key: [Str], amount: Int) fails Problem {
   claim if succeeds { @get(key) == exact }
   claim @differs_only_at(old self, key)
   claim never panics
+  claim terminates
 
   ids = @ids_of(key)
   sum = (@cube.get(ids) else 0).checked_add(amount) else fail Problem.amount_out_of_range
@@ -237,6 +246,7 @@ pub fn SubtotalMap.remove(edit self, key: [Str]) -> ignorable Int? fails Problem
   claim if succeeds { result == (old self).get(key) and @get(key) is none }
   claim @differs_only_at(old self, key)
   claim never panics
+  claim terminates
 
   ids = @ids_of(key)
   amount = try @cube.get(ids)
@@ -271,6 +281,7 @@ pub fn SubtotalMap.keep(edit self, levels: [Str]) -> ignorable Bool fails Proble
   }
 
   claim never panics
+  claim terminates
 
   @cube.keep(@grain_of(levels))
 }
@@ -285,6 +296,7 @@ pub fn SubtotalMap.discard(edit self, levels: [Str]) -> ignorable Bool fails Pro
   }
 
   claim never panics
+  claim terminates
 
   @cube.discard(@grain_of(levels))
 }
@@ -294,6 +306,7 @@ pub fn SubtotalMap.tables(self) -> List<StoredTable> {
   claim result.size == @cube.stored().size
     and every at, stored in @cube.stored() { @describes(result[at], stored) }
   claim never panics
+  claim terminates
 
   @cube.subtotals.map(subtotal => @describe(subtotal)) + [@describe(@cube.details)]
 }
@@ -314,6 +327,7 @@ pub fn SubtotalMap.query(self, by: [Str], filters: [Filter] = []) -> Answer fail
   }
 
   claim never panics
+  claim terminates
 
   wanted = @grain_of(by)
   numbered = filters.map(filter => @numbered(filter))
