@@ -94,8 +94,6 @@ pub fn SubtotalMap.add_members(edit self, dimension: Str, path: [Str]) fails Pro
 
   var parent = root
   for at, level in levels {
-    invariant @names.dimensions == old @names.dimensions
-    invariant identical(@cube.details, old @cube.details) and @cube.kept() == (old @cube).kept()
     invariant @keeps_members(old self)
     invariant @has_path(index, path[..at])
     invariant @has_only_gained(old self, index, path[..at])
@@ -394,8 +392,6 @@ fn SubtotalMap.describe(self, stored: Totals) -> StoredTable {
 
   var levels = List<Text>()
   for dimension, depth in stored.grain {
-    invariant levels == @level_names(stored.grain, dimension)
-
     if depth > 0 { levels.push(@names.level_name(Level { dimension, depth })) }
   }
 

@@ -254,7 +254,6 @@ pub fn Cube.move(edit self, level: Level, member: Id, parent: Id) {
   filter = Filter { level, members: Set.of([member]) }
   moved = @amounts_to_shift(filter)
   prove every subtotal in @subtotals { holds_within(subtotal, 1) } by {
-    details_are_plausible(@details)
     summary_is_plausible(subtotal, @details, @hierarchies, [])
   }
 

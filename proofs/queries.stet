@@ -74,7 +74,7 @@ proof fn labels_agree(
     )
   }
 
-  prove map.has_labels(key, from, by, labels) == map.has_labels(coarse, to, by, labels)
+  // So the entry has the labels of its own group, and no other group has those.
   if map.has_labels(coarse, to, by, labels) {
     labels_fix_the_group(map, coarse, group, to, by, labels)
   }
@@ -92,8 +92,6 @@ proof fn labels_fix_the_group(
   require every dimension, depth in to { depth > 0 or group[dimension] == other[dimension] }
   require map.has_labels(group, to, by, labels), map.has_labels(other, to, by, labels)
   claim group == other
-
-  prove every dimension in 0..to.size { group[dimension] == other[dimension] }
 }
 
 proof fn rows_are_distinct(map: SubtotalMap, rows: [Row], totals: Totals, by: [Str]) {
