@@ -15,6 +15,7 @@
 4. A group disappears when its last entry does, and a group that sums to zero stays.
 5. A member that moves takes its amounts with it. None is lost or counted twice.
 6. A call that's refused changes nothing.
+7. A call that breaks no rule is accepted, and no call panics.
 
 ## Other rules
 - If tables tie for the fewest rows, a subtotal is used before the detailed entries, and the
@@ -27,6 +28,7 @@
 - `add` is refused if the entry's own amount would leave the range of an Int.
 - `get`, `remove` and filters refuse a member that was never declared, so that a typo isn't taken
   for missing data.
+- If several of a call's arguments are wrong, the `Problem` is about the first.
 - `add_members` never moves a member. A path that gives one a different parent is refused, even if
   that was its parent before a move.
 - A member stays declared when its entries are gone. Members can't be removed or renamed.

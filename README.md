@@ -72,18 +72,42 @@ subtotals, from test/million.stet.
 
 ## What's proved
 
-These are proved of core/, where levels and members are numbers, for every call that returns.
-- Every subtotal has the sum and the number of the entries beneath it, after any edit, move or new
-  member.
-- A query's totals are those of the entries that pass its filters, whichever table it reads.
-- A query has a row for a group exactly when such an entry is beneath it, even if the sum is zero.
-- A query reads a stored table that can answer it, and no other that can has fewer rows.
-- Setting or removing an entry does just that, and leaves the other entries alone.
-- A move gives the member its new parent, and changes no entry and no other parent.
+These are proved of the calls above, for any dimensions and any names. The first is claimed in
+core/cube.stet and the rest in subtotals.stet and answer.stet, in words that meaning.stet defines.
+- Every subtotal has the sum and the number of the entries beneath it, after any call.
+- Each row of an answer has the sum and the number of the entries that pass the filters and are
+  beneath its labels. A group has a row exactly when it has such an entry, even if the sum is zero.
+- Rows are sorted by their labels, no two have the same ones, and `sum_of` finds each and no other.
+- A query scans one stored table, and names that one as its source. Of the tables that can answer
+  it, that's the first in `tables()` with the fewest rows.
+- `set`, `add` and `remove` do to their entry what the table above says, and leave the others alone.
+- `add_members` declares its path, and adds or moves no other member. `move` gives the member its
+  new parent, and changes no other parent. Neither changes an entry.
+- `keep` and `discard` add or drop just the table that they're given. No other call changes which
+  tables are kept.
+- `get`, `entry_count`, `members`, `parent` and `tables` report what the map holds.
+- A call is refused exactly when it breaks a rule that's given here or in NOTES.md, and then it
+  changes nothing.
+- Every call returns or is refused. None panics or loops forever, and no sum overflows.
 
-It's also proved that each of the calls above leaves the map as it was if it's refused.
+The proofs stop at these points.
+- They assume that memory doesn't run out. That includes filling one of Stet's Maps or Sets, which
+  hold 2^32 - 1 entries or members.
+- They say nothing about time. The claim on what a query scans is about `Totals.add_all`, the one
+  function that scans a table, so it wouldn't notice a scan that was written some other way.
+- A call that's added later has to keep the subtotals right, and change nothing if it's refused. It
+  needs claims of its own for the rest, including that it doesn't panic.
 
-The rest is only tested: turning names into numbers and back, `add`'s arithmetic, which calls are
-refused, the order of rows, and how the source is described. Besides examples, generated runs of
-calls are compared with a model that keeps no totals (tests/model.tests). Indexes and arithmetic
-that aren't proved safe are checked at run time.
+## What's only tested
+
+- Which `Problem` a refused call fails with, and how it's worded.
+- That calls don't scan the entries when they needn't. On a million entries, test/million.stet fails
+  if a query, an edit, a `keep` or a move that can do without takes a twentieth as long as a scan.
+  The times in the table above aren't checked.
+
+Besides examples, generated runs of calls (tests/runs.tests) are compared with a model that keeps no
+totals (tests/model.tests). They use up to five dimensions of up to six levels, and names that
+differ only in case, spaces or accents.
+
+Some indexes and sums are still checked at run time too, though the proofs show that those checks
+can't fail.

@@ -13,7 +13,7 @@ import ./core/grain {
 }
 import ./core/hierarchy { Id, climbs_in_stages, root }
 import ./core/summary { has_occupied_groups, moves_only, summarizes }
-import ./core/totals { Part, Totals, share }
+import ./core/totals { Totals }
 import ./problem
 
 pub type Answer = answer.Answer
