@@ -86,8 +86,8 @@ core/cube.stet and the rest in subtotals.stet and answer.stet, in words that mea
 - `keep` and `discard` add or drop just the table that they're given. No other call changes which
   tables are kept.
 - `get`, `entry_count`, `members`, `parent` and `tables` report what the map holds.
-- A call is refused exactly when it breaks a rule that's given here or in NOTES.md, and then it
-  changes nothing.
+- A call is refused exactly when one of the reasons in problem.stet applies, and then it changes
+  nothing.
 - Every call returns or is refused. None panics or loops forever, and no sum overflows.
 
 The proofs stop at these points.
