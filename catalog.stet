@@ -99,7 +99,7 @@ pub fn Catalog.members_of(self, level: Level) -> read Set<Text> {
 }
 
 // Declares a member, whose id is the next one on its level. Returns false if it's declared already.
-pub fn Catalog.add_member(edit self, level: Level, name: Str) -> Bool {
+internal fn Catalog.add_member(edit self, level: Level, name: Str) -> Bool {
   proved require @has_level(level)
   claim result == ((old self).id_of(level, name) is none)
   claim @dimensions == old @dimensions

@@ -281,6 +281,7 @@ pub fn SubtotalMap.keep(edit self, levels: [Str]) -> ignorable Bool fails Proble
   claim never panics
   claim terminates
 
+  // allow(slow-guard): The check only loops over the dimensions.
   @cube.keep(@grain_of(levels))
 }
 

@@ -2,8 +2,8 @@
 
 import ./bounds { details_are_plausible, holds_within, is_plausible, summary_is_plausible }
 import ./grain {
-  Filter, Grain, Level, covers, is_above, is_key, lift, member_at, reaches, refine, refine_to,
-  suffices,
+  Filter, Grain, Level, covers, has_level, is_above, is_key, lift, member_at, reaches, refine,
+  refine_to, suffices,
 }
 import ./hierarchy { Hierarchy, Id }
 import ./summary {
@@ -48,6 +48,10 @@ pub fn Cube.new(level_counts: [Size]) -> Cube {
 
   hierarchies = level_counts.map(count => Hierarchy.new(count))
   Cube { hierarchies, details: Totals.new(copy level_counts), subtotals: [] }
+}
+
+pub fn Cube.has(self, level: Level, member: Id) -> Bool {
+  @hierarchies.get(level.dimension) is some(hierarchy) and hierarchy.has(level.depth, member)
 }
 
 pub fn Cube.parent(self, level: Level, member: Id) -> Id {
@@ -111,7 +115,7 @@ pub fn Cube.put(edit self, key: [Id], amount: Int?) {
 
 // Returns the coarsest grain that tells apart the members of each of these levels.
 pub fn Cube.grain_of(self, levels: [Level]) -> Grain {
-  proved require every level in levels { reaches(@details.grain, level) }
+  require levels.all(level => has_level(@details.grain, level))
   claim never panics
   claim covers(@details.grain, result)
   claim every level in levels {
@@ -126,7 +130,7 @@ pub fn Cube.grain_of(self, levels: [Level]) -> Grain {
 }
 
 pub fn Cube.member_at(self, group: [Id], grain: Grain, level: Level) -> Id {
-  proved require is_key(@hierarchies, group, grain), reaches(grain, level)
+  require is_key(@hierarchies, group, grain), has_level(grain, level)
 
   member_at(@hierarchies, group, grain, level)
 }
@@ -176,7 +180,7 @@ pub fn Cube.source(self, grain: Grain, filters: [Filter]) -> read Totals {
 // Totals the entries that pass every filter, in the groups of a grain. Also returns the stored
 // table that it read.
 pub fn Cube.query(self, grain: Grain, filters: [Filter]) -> (Totals, read Totals) {
-  proved require can_answer(@details.grain, grain, filters)
+  require suffices(@details.grain, grain, filters)
   claim result.0.grain == grain and result.0.has_real_groups(@hierarchies)
   claim never panics
   claim summarizes(result.0, @details, @hierarchies, filters)
@@ -212,7 +216,7 @@ pub fn Cube.query(self, grain: Grain, filters: [Filter]) -> (Totals, read Totals
 
 // Starts to keep a subtotal. Returns false if a table of that grain is stored already.
 pub fn Cube.keep(edit self, grain: Grain) -> Bool {
-  proved require covers(@details.grain, grain)
+  require covers(@details.grain, grain)
   claim never panics
   claim identical(self, Cube { ..old self, subtotals: @subtotals })
   claim grain == @details.grain or any subtotal in @subtotals { subtotal.grain == grain }
@@ -241,7 +245,7 @@ pub fn Cube.discard(edit self, grain: Grain) -> Bool {
 // Gives a member a new parent. Its amounts are taken out of the subtotals above it, and put back
 // once the hierarchy has changed.
 pub fn Cube.move(edit self, level: Level, member: Id, parent: Id) {
-  proved require member < @member_count(level), parent < @member_count(level.above())
+  require level.depth > 1, @has(level, member), @has(level.above(), parent)
   claim never panics
 
   // The member has its new parent, and no entry or other parent changes. With the claim on Cube,

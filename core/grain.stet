@@ -18,6 +18,11 @@ pub fn covers(fine: Grain, coarse: Grain) -> Bool {
   fine.size == coarse.size and every dimension, depth in coarse { depth <= fine[dimension] }
 }
 
+// Whether a table of this grain tells the level's members apart.
+pub fn has_level(grain: Grain, level: Level) -> Bool {
+  level.dimension < grain.size and level.depth <= grain[level.dimension]
+}
+
 // Whether a table of the grain `stored` has the detail for a query's groups and for its filters.
 pub fn suffices(stored: Grain, grain: Grain, filters: [Filter]) -> Bool {
   covers(stored, grain) and filters.all(filter => {
@@ -31,7 +36,7 @@ pub fn refine(edit grain: Grain, level: Level) {
 }
 
 // Makes a grain just fine enough to cover another too.
-pub fn refine_to(edit grain: Grain, other: Grain) {
+internal fn refine_to(edit grain: Grain, other: Grain) {
   proved require other.size <= grain.size
   claim never panics
   claim grain.size == old grain.size
@@ -57,7 +62,13 @@ pub fn is_key(hierarchies: [Hierarchy], key: [Id], grain: Grain) -> Bool {
 
 // Overwrites `coarse` with the group of the grain `to` that holds a group of the grain `from`. The
 // caller provides the list, so that a scan doesn't allocate one for each row.
-pub fn lift(hierarchies: [Hierarchy], group: [Id], from: Grain, to: Grain, edit coarse: List<Id>) {
+internal fn lift(
+  hierarchies: [Hierarchy],
+  group: [Id],
+  from: Grain,
+  to: Grain,
+  edit coarse: List<Id>,
+) {
   proved require is_key(hierarchies, group, from), covers(from, to)
   claim coarse == lifted(hierarchies, group, from, to)
   claim never panics
@@ -69,7 +80,7 @@ pub fn lift(hierarchies: [Hierarchy], group: [Id], from: Grain, to: Grain, edit 
 }
 
 // Returns the member of a level that a group is beneath.
-pub fn member_at(hierarchies: [Hierarchy], group: [Id], grain: Grain, level: Level) -> Id {
+internal fn member_at(hierarchies: [Hierarchy], group: [Id], grain: Grain, level: Level) -> Id {
   proved require is_key(hierarchies, group, grain), reaches(grain, level)
   claim result == member_over(hierarchies, group, grain, level.dimension, level.depth)
   claim hierarchies[level.dimension].has(level.depth, result) by {
@@ -87,7 +98,7 @@ pub fn member_at(hierarchies: [Hierarchy], group: [Id], grain: Grain, level: Lev
   hierarchies[dimension].ancestor(group[dimension], grain[dimension], level.depth)
 }
 
-pub fn passes(hierarchies: [Hierarchy], group: [Id], grain: Grain, filters: [Filter]) -> Bool {
+internal fn passes(hierarchies: [Hierarchy], group: [Id], grain: Grain, filters: [Filter]) -> Bool {
   proved require is_key(hierarchies, group, grain)
   proved require every filter in filters { reaches(grain, filter.level) }
   claim result == is_selected(hierarchies, group, grain, filters)
@@ -146,7 +157,7 @@ pub spec fn falls_in(
   is_selected(hierarchies, key, from, filters) and lifted(hierarchies, key, from, to) == group
 }
 
-// A table of this grain tells the level's members apart.
+// What `has_level` means.
 pub spec fn reaches(grain: [Depth], level: Level) -> Bool {
   level.dimension < grain.size and level.depth <= grain[level.dimension]
 }

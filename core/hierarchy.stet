@@ -32,7 +32,7 @@ pub fn Hierarchy.parent(self, depth: Depth, member: Id) -> Id { @parents[depth][
 
 // Returns the member at the depth `to` that's above a member at the depth `from`, or is that
 // member.
-pub fn Hierarchy.ancestor(self, member: Id, from: Depth, to: Depth) -> Id {
+internal fn Hierarchy.ancestor(self, member: Id, from: Depth, to: Depth) -> Id {
   require to <= from
   proved require @has(from, member)
   claim result == @over(member, from, to)

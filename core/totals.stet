@@ -27,7 +27,7 @@ pub fn Totals.of(self, group: [Id]) -> Total { @rows.get(group) else nothing }
 
 // A group that's left with nothing loses its row. One that sums to zero still counts its entries,
 // and so stays.
-pub fn Totals.add(edit self, group: [Id], change: Total) {
+internal fn Totals.add(edit self, group: [Id], change: Total) {
   proved require (@held(group, :sum) + change.sum).abs() < 1 << 127
   proved require (@held(group, :entries) + change.entries).abs() < 1 << 63
   claim never panics
@@ -50,7 +50,7 @@ pub fn Totals.add(edit self, group: [Id], change: Total) {
 
 // Adds each row of a finer table that passes the filters to the group that holds it, or subtracts
 // it.
-pub fn Totals.add_all(
+internal fn Totals.add_all(
   edit self,
   hierarchies: [Hierarchy],
   finer: Totals,
