@@ -104,6 +104,8 @@ The proofs stop at these points.
 - That calls don't scan the entries when they needn't. On a million entries, test/million.stet fails
   if a query, an edit, a `keep` or a move that can do without takes a twentieth as long as a scan.
   The times in the table above aren't checked.
+- That a program which adds the package can run the example above, and prove claims of its own that
+  rest on the package's (test/importer.sh).
 
 Besides examples, generated runs of calls (tests/runs.tests) are compared with a model that keeps no
 totals (tests/model.tests). They use up to five dimensions of up to six levels, and names that

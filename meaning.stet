@@ -78,7 +78,7 @@ spec fn SubtotalMap.is_grain_of(self, grain: Grain, levels: [Str]) -> Bool {
 
 // The names of a grain's levels in the first `count` dimensions.
 spec fn SubtotalMap.level_names(self, grain: Grain, count: Int) -> [Text] {
-  if not 0 < count <= grain.size { return [] }
+  if not 0 < count <= grain.size <= Size.max_items() { return [] }
   name = name_in(@names.dimensions, Level { dimension: count - 1, depth: grain[count - 1] })
   @level_names(grain, count - 1) + if name is some(found) { [found] } else { [] }
 }

@@ -349,10 +349,10 @@ fn SubtotalMap.rows_of(self, totals: Totals, levels: [Level]) -> List<Row> {
 
   claim never panics
 
-  totals.rows.map((group, total) => Row {
-    labels: @labels(group, totals.grain, levels),
-    sum: total.sum,
-    entries: total.entries,
+  List.filled_by(totals.rows.size, at => Row {
+    labels: @labels(totals.rows.key_at(at), totals.grain, levels),
+    sum: totals.rows.value_at(at).sum,
+    entries: totals.rows.value_at(at).entries,
   })
 }
 

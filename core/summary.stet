@@ -1,5 +1,8 @@
 // What it means for a table to total the detailed entries, and the lemmas that the cube's proofs
 // use. Nothing here runs.
+//
+// Some lemmas require that a list isn't too long for code. This package's own proof infers that,
+// but the proof in a program that imports it doesn't (test/importer.sh).
 
 import ./grain {
   Filter, Grain, Level, covers, falls_in, is_above, is_key, is_selected, lifted, member_over,
@@ -212,7 +215,7 @@ pub proof fn adding_keeps_sums(
   before: [Hierarchy],
   after: [Hierarchy],
 ) {
-  require summarizes(totals, details, before, [])
+  require before.size <= Size.max_items(), summarizes(totals, details, before, [])
   require every key, _ in details.rows { is_key(before, key, details.grain) }
   require after.size == before.size,
     every dimension, hierarchy in after { hierarchy.extends(before[dimension]) }
@@ -249,6 +252,7 @@ proof fn key_stays(
   to: Grain,
 ) {
   require moves_only(before, after, level, member), from.size == before.size, to.size == before.size
+  require to.size <= Size.max_items()
 
   spec dimension = level.dimension
   spec over = member_over(before, key, from, dimension, level.depth)

@@ -179,6 +179,7 @@ proof fn source_is_best(
 ) {
   require map.is_grain_of(wanted, by), numbered.size == filters.size
   require every at, filter in filters { map.is_numbered(filter, numbered[at]) }
+  require wanted.size <= Size.max_items(), numbered.size <= Size.max_items()
   require summary.can_answer(map.cube.details.grain, wanted, numbered)
   claim map.is_best(map.cube.source(wanted, numbered), by, filters)
 
