@@ -51,3 +51,8 @@ test "a new parent has to be on the level just above" {
   expect sales.move("country", "France", to: "Belgium") fails :no_level_above("country")
   expect sales.parent("shop", "Lille") == "North"
 }
+
+test "a move on the coarsest level is refused for its level, whatever else is wrong" {
+  var sales = sample_sales()
+  expect sales.move("country", "Italy", to: "Europe") fails :no_level_above("country")
+}
