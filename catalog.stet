@@ -19,6 +19,7 @@ pub type Catalog {
 
 pub fn Catalog.new(dimensions: [Dimension]) -> Catalog {
   claim succeeds == are_valid(dimensions)
+  claim if fails problem { blames_dimensions(problem, dimensions) }
   claim if succeeds {
     result.dimensions == dimensions and every level: Level { result.member_count(level) == 0 }
   }
@@ -83,6 +84,7 @@ pub fn Catalog.levels_of_path(self, dimension: Str, path: [Str]) -> List<Level> 
 pub fn Catalog.level(self, name: Str) -> Level {
   claim succeeds == (@level_named(name) is not none)
   claim if succeeds { result == @level_named(name) }
+  claim if fails problem { @blames_level(problem, name) }
   claim never panics
 
   @levels.get(name) else fail Problem.unknown_level(name)
@@ -141,6 +143,7 @@ pub fn Catalog.member_name(self, level: Level, member: Id) -> Str {
 pub fn Catalog.key(self, names: [Str]) -> List<Id> {
   claim succeeds == @knows_key(names)
   claim if succeeds { @spells(result, names) }
+  claim if fails problem { @blames_key(problem, names) }
   claim never panics
 
   if names.size != @dimensions.size { fail Problem.wrong_key_size(@dimensions.size, names.size) }
@@ -218,4 +221,40 @@ pub spec fn Catalog.spells(self, key: [Id], names: [Str]) -> Bool {
   names.size == @dimensions.size
     and key.size == names.size
     and every dimension, name in names { @finest_id(dimension, name) == key[dimension] }
+}
+
+// To "blame" an argument, a Problem has to name something that's wrong with it.
+pub spec fn blames_dimensions(problem: Problem, dimensions: [Dimension]) -> Bool {
+  match problem {
+    :no_levels(name) => any each in dimensions { each.name == name and each.levels.is_empty() }
+    :repeated_dimension(name) => any later, each in dimensions {
+      each.name == name and any earlier in 0..later { dimensions[earlier].name == name }
+    }
+    :repeated_level(name) => any level: Level, other: Level {
+      level != other and name_in(dimensions, level) == name and name_in(dimensions, other) == name
+    }
+    else => false
+  }
+}
+
+pub spec fn Catalog.blames_level(self, problem: Problem, level: Str) -> Bool {
+  problem is :unknown_level(name) and name == level and @level_named(level) is none
+}
+
+pub spec fn Catalog.blames_member(self, problem: Problem, level: Level, member: Str) -> Bool {
+  problem is :unknown_member(level_name, name)
+    and name_in(@dimensions, level) == level_name
+    and name == member
+    and @id_of(level, member) is none
+}
+
+pub spec fn Catalog.blames_key(self, problem: Problem, names: [Str]) -> Bool {
+  if names.size != @dimensions.size {
+    return problem is :wrong_key_size(expected, found)
+      and (expected, found) == (@dimensions.size, names.size)
+  }
+
+  any dimension, each in @dimensions {
+    @blames_member(problem, Level { dimension, depth: each.levels.size }, names[dimension])
+  }
 }

@@ -3,10 +3,10 @@
 
 pub module
 
-part meaning, proofs/queries
+part meaning, refusals, proofs/queries
 
 import ./answer
-import ./catalog { Catalog, are_valid, name_in }
+import ./catalog { Catalog, are_valid, blames_dimensions, name_in }
 import ./core/cube { Cube }
 import ./core/grain {
   Grain, Level, covers, falls_in, is_key, is_selected, lifted, member_over, reaches,
@@ -49,6 +49,7 @@ pub type SubtotalMap { names: Catalog, cube: Cube }
 // same name.
 pub fn SubtotalMap.new(dimensions: [Dimension]) -> SubtotalMap fails Problem {
   claim succeeds == are_valid(dimensions)
+  claim if fails problem { blames_dimensions(problem, dimensions) }
   claim if succeeds {
     result.names.dimensions == dimensions
       and result.entry_count() == 0
@@ -76,6 +77,7 @@ pub fn SubtotalMap.add_members(edit self, dimension: Str, path: [Str]) fails Pro
     }
   }
 
+  claim if fails problem { @blames_path(problem, dimension, path) }
   claim @keeps_members(old self)
   claim never panics
   claim terminates
@@ -136,6 +138,7 @@ fn SubtotalMap.declare(edit self, level: Level, name: Str, parent: Id) -> Id {
 // Lists a level's members, in the order that they were declared.
 pub fn SubtotalMap.members(self, level: Str) -> List<Text> fails Problem {
   claim succeeds == (@names.level_named(level) is not none)
+  claim if fails problem { @names.blames_level(problem, level) }
   claim if succeeds and @names.level_named(level) is some(named) {
     result.size == @names.member_count(named)
       and every id, name in result { @names.id_of(named, name) == id }
@@ -152,6 +155,14 @@ pub fn SubtotalMap.parent(self, level: Str, member: Str) -> Str? fails Problem {
   claim succeeds == (@names.level_named(level) is some(named) and @has_member(named, member))
   claim if succeeds and @names.level_named(level) is some(named) {
     if result is some(parent) { @is_under(named, member, parent) } else { named.depth == 1 }
+  }
+
+  claim if fails problem {
+    if @names.level_named(level) is some(named) {
+      @names.blames_member(problem, named, member)
+    } else {
+      @names.blames_level(problem, level)
+    }
   }
 
   claim never panics
@@ -175,6 +186,20 @@ pub fn SubtotalMap.move(edit self, level: Str, member: Str, to: Str) fails Probl
       and @names.level_named(level) is some(named)
       and @names.id_of(named, member) is some(moved) {
     moves_only(old @cube.hierarchies, @cube.hierarchies, named, Id(moved))
+  }
+
+  claim if fails problem {
+    if @names.level_named(level) is some(named) {
+      if named.depth == 1 {
+        problem is :no_level_above(name) and name == level
+      } else if @has_member(named, member) {
+        @names.blames_member(problem, named.above(), to)
+      } else {
+        @names.blames_member(problem, named, member)
+      }
+    } else {
+      @names.blames_level(problem, level)
+    }
   }
 
   claim never panics
@@ -206,6 +231,7 @@ pub fn SubtotalMap.entry_count(self) -> Size {
 // finest level, in the order that the dimensions were declared, as in ["Lille", "Jan 1"].
 pub fn SubtotalMap.get(self, key: [Str]) -> Int? fails Problem {
   claim succeeds == @names.knows_key(key)
+  claim if fails problem { @names.blames_key(problem, key) }
   claim if succeeds { @has_amount(key, result) }
   claim never panics
   claim terminates
@@ -216,6 +242,7 @@ pub fn SubtotalMap.get(self, key: [Str]) -> Int? fails Problem {
 // Stores an amount under a key, in place of any that's there. An amount of 0 is an entry too.
 pub fn SubtotalMap.set(edit self, key: [Str], amount: Int) fails Problem {
   claim succeeds == @names.knows_key(key)
+  claim if fails problem { @names.blames_key(problem, key) }
   claim if succeeds { @get(key) == amount }
   claim @differs_only_at(old self, key)
   claim never panics
@@ -228,6 +255,14 @@ pub fn SubtotalMap.set(edit self, key: [Str], amount: Int) fails Problem {
 pub fn SubtotalMap.add(edit self, key: [Str], amount: Int) fails Problem {
   spec exact = ((old self).get(key) else 0) + amount
   claim succeeds == (@names.knows_key(key) and Int.min_value() <= exact <= Int.max_value())
+  claim if fails problem {
+    if @names.knows_key(key) {
+      problem is :amount_out_of_range
+    } else {
+      @names.blames_key(problem, key)
+    }
+  }
+
   claim if succeeds { @get(key) == exact }
   claim @differs_only_at(old self, key)
   claim never panics
@@ -241,6 +276,7 @@ pub fn SubtotalMap.add(edit self, key: [Str], amount: Int) fails Problem {
 // Removes a key's entry and returns its amount, or returns none if it had no entry.
 pub fn SubtotalMap.remove(edit self, key: [Str]) -> ignorable Int? fails Problem {
   claim succeeds == @names.knows_key(key)
+  claim if fails problem { @names.blames_key(problem, key) }
   claim if succeeds { result == (old self).get(key) and @get(key) is none }
   claim @differs_only_at(old self, key)
   claim never panics
@@ -254,6 +290,7 @@ pub fn SubtotalMap.remove(edit self, key: [Str]) -> ignorable Int? fails Problem
 
 fn SubtotalMap.ids_of(self, key: [Str]) -> List<Id> fails Problem {
   claim succeeds == @names.knows_key(key)
+  claim if fails problem { @names.blames_key(problem, key) }
   claim if succeeds {
     @names.spells(result, key) and is_key(@cube.hierarchies, result, @cube.details.grain)
   }
@@ -273,6 +310,7 @@ fn SubtotalMap.ids_of(self, key: [Str]) -> List<Id> fails Problem {
 pub fn SubtotalMap.keep(edit self, levels: [Str]) -> ignorable Bool fails Problem {
   spec kept = (old @cube).kept()
   claim succeeds == @knows_levels(levels)
+  claim if fails problem { @blames_levels(problem, levels) }
   claim if succeeds and (old self).grain_of(levels) returns grain {
     result == (grain != @cube.details.grain and not kept.has(grain))
       and @cube.kept() == kept + if result { [grain] } else { [] }
@@ -290,6 +328,7 @@ pub fn SubtotalMap.keep(edit self, levels: [Str]) -> ignorable Bool fails Proble
 pub fn SubtotalMap.discard(edit self, levels: [Str]) -> ignorable Bool fails Problem {
   spec kept = (old @cube).kept()
   claim succeeds == @knows_levels(levels)
+  claim if fails problem { @blames_levels(problem, levels) }
   claim if succeeds and (old self).grain_of(levels) returns grain {
     result == kept.has(grain) and @cube.kept() == kept.filter(other => other != grain)
   }
@@ -315,6 +354,13 @@ pub fn SubtotalMap.tables(self) -> List<StoredTable> {
 pub fn SubtotalMap.query(self, by: [Str], filters: [Filter] = []) -> Answer fails Problem {
   claim succeeds == (@knows_levels(by) and every filter in filters { @knows_filter(filter) })
   claim if succeeds { @answers(result.rows, by, filters) }
+  claim if fails problem {
+    if @knows_levels(by) {
+      any filter in filters { @blames_filter(problem, filter) }
+    } else {
+      @blames_levels(problem, by)
+    }
+  }
 
   // It scans one table, which is the best one, and the one that it names.
   claim Totals.add_all.calls.size <= 1
@@ -367,6 +413,7 @@ fn SubtotalMap.labels(self, group: [Id], group_grain: Grain, levels: [Level]) ->
 
 fn SubtotalMap.grain_of(self, levels: [Str]) -> Grain fails Problem {
   claim succeeds == @knows_levels(levels)
+  claim if fails problem { @blames_levels(problem, levels) }
   claim if succeeds {
     @is_grain_of(result, levels) and covers(@cube.details.grain, result)
   }
@@ -402,6 +449,7 @@ fn SubtotalMap.describe(self, stored: Totals) -> StoredTable {
 
 fn SubtotalMap.numbered(self, filter: Filter) -> grain.Filter fails Problem {
   claim succeeds == @knows_filter(filter)
+  claim if fails problem { @blames_filter(problem, filter) }
   claim if succeeds { @is_numbered(filter, result) }
   claim never panics
 

@@ -74,8 +74,8 @@ pub fn Model.parent(self, level: Text, member: Text) -> Text? fails Problem {
 }
 
 pub fn Model.move(edit self, level: Text, member: Text, to: Text) fails Problem {
-  @check_member(level, member)
   above = @level_above(level) else fail :no_level_above(level)
+  @check_member(level, member)
   @check_member(above, to)
   @parents[(level, member)] = to
 }
