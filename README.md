@@ -87,7 +87,7 @@ core/cube.stet and the rest in subtotals.stet and answer.stet, in words that mea
   tables are kept.
 - `get`, `entry_count`, `members`, `parent` and `tables` report what the map holds.
 - A call is refused exactly when one of the reasons in problem.stet applies, and then it changes
-  nothing.
+  nothing. Its `Problem` names something that's wrong with the first argument that's wrong.
 - Every call returns or is refused. None panics or loops forever, and no sum overflows.
 
 The proofs stop at these points.
@@ -100,7 +100,7 @@ The proofs stop at these points.
 
 ## What's only tested
 
-- Which `Problem` a refused call fails with, and how it's worded.
+- How a `Problem` is worded, and which fault it names if one argument has several.
 - That calls don't scan the entries when they needn't. On a million entries, test/million.stet fails
   if a query, an edit, a `keep` or a move that can do without takes a twentieth as long as a scan.
   The times in the table above aren't checked.

@@ -206,8 +206,8 @@ pub fn SubtotalMap.move(edit self, level: Str, member: Str, to: Str) fails Probl
   claim terminates
 
   found = @names.level(level)
-  id = @names.member(found, member)
   if found.depth == 1 { fail Problem.no_level_above(level) }
+  id = @names.member(found, member)
   @cube.move(found, id, @names.member(found.above(), to))
 }
 
