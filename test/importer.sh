@@ -17,12 +17,18 @@ test "$(stet run src/main.stet)" = "Belgium: 190
 from country and month"
 stet prove
 
+# It can prove that the example never panics, once that doesn't index a row's labels.
+sed 's/^fn main() {/&\n  claim never panics\n/; s/labels\[0\]/labels.join(" ")/' src/main.stet > edited
+mv edited src/main.stet
+stet prove --thorough
+
 # A program's own claim may rest on the package's, which then have to be proved there too.
 cat > src/main.stet <<'END'
-import local/subtotals { Dimension, SubtotalMap }
+import local/subtotals { Dimension, Filter, SubtotalMap }
 
 fn count_rows(edit sales: SubtotalMap) -> Int {
   claim if succeeds { result >= 0 }
+  claim never panics
 
   sales.add_members("place", ["North", "Lille"])
   sales.keep(["region"])
@@ -35,14 +41,23 @@ fn count_rows(edit sales: SubtotalMap) -> Int {
 
 fn record(edit sales: SubtotalMap, key: [Str], amount: Int) {
   claim if succeeds { sales.get(key) == amount }
+  claim never panics
 
   sales.set(key, amount)
+}
+
+fn look_up(sales: SubtotalMap, level: Str, member: Str, filters: [Filter]) -> i128? {
+  claim never panics
+
+  _ = (sales.members(level), sales.parent(level, member), sales.get([member]), sales.entry_count())
+  sales.query([level], filters).sum_of([member])
 }
 
 fn main() {
   var sales = SubtotalMap.new([Dimension { name: "place", levels: ["region", "shop"] }])
   Console.print("{count_rows(edit sales)}")
   record(edit sales, ["Lille"], 2)
+  _ = look_up(sales, "shop", "Lille", [])
 }
 END
 stet prove --thorough
