@@ -95,8 +95,9 @@ The proofs stop at these points.
   hold 2^32 - 1 entries or members.
 - They say nothing about time. The claim on what a query scans is about `Totals.add_all`, the one
   function that scans a table, so it wouldn't notice a scan that was written some other way.
-- A call that's added later has to keep the subtotals right, and change nothing if it's refused. It
-  needs claims of its own for the rest, including that it doesn't panic.
+- A call that's added later has to keep the subtotals right, and not panic (proofs/no_panics.stet).
+  If it's a method, it also has to change nothing if it's refused. It needs claims of its own for
+  the rest, including that it comes to an end.
 
 ## What's only tested
 
@@ -105,7 +106,8 @@ The proofs stop at these points.
   if a query, an edit, a `keep` or a move that can do without takes a twentieth as long as a scan.
   The times in the table above aren't checked.
 - That a program which adds the package can run the example above, and prove claims of its own that
-  rest on the package's (test/importer.sh).
+  rest on the package's, including `claim never panics` (test/importer.sh). The stricter line
+  `must not panic` is refused in a program that edits or queries a map.
 
 Besides examples, generated runs of calls (tests/runs.tests) are compared with a model that keeps no
 totals (tests/model.tests). They use up to five dimensions of up to six levels, and names that

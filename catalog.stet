@@ -90,13 +90,16 @@ pub fn Catalog.level(self, name: Str) -> Level {
   @levels.get(name) else fail Problem.unknown_level(name)
 }
 
-pub fn Catalog.level_name(self, level: Level) -> Str {
+internal fn Catalog.level_name(self, level: Level) -> Str {
+  proved require @has_level(level)
   claim result == name_in(@dimensions, level)
 
   @dimensions[level.dimension].levels[level.depth - 1]
 }
 
-pub fn Catalog.members_of(self, level: Level) -> read Set<Text> {
+internal fn Catalog.members_of(self, level: Level) -> read Set<Text> {
+  proved require @has_level(level)
+
   @members[level.dimension][level.depth - 1]
 }
 
@@ -123,17 +126,21 @@ internal fn Catalog.add_member(edit self, level: Level, name: Str) -> Bool {
   @members[level.dimension][level.depth - 1].add(name)
 }
 
-pub fn Catalog.find_member(self, level: Level, name: Str) -> Id? {
+internal fn Catalog.find_member(self, level: Level, name: Str) -> Id? {
+  proved require @has_level(level)
   claim result == @id_of(level, name)
 
   Id(try @members_of(level).position(name))
 }
 
-pub fn Catalog.member(self, level: Level, name: Str) -> Id {
+internal fn Catalog.member(self, level: Level, name: Str) -> Id {
+  proved require @has_level(level)
+
   @find_member(level, name) else fail Problem.unknown_member(@level_name(level), name)
 }
 
-pub fn Catalog.member_name(self, level: Level, member: Id) -> Str {
+internal fn Catalog.member_name(self, level: Level, member: Id) -> Str {
+  proved require member < @member_count(level)
   claim @id_of(level, result) == member
 
   @members_of(level).key_at(member)

@@ -319,7 +319,6 @@ pub fn SubtotalMap.keep(edit self, levels: [Str]) -> ignorable Bool fails Proble
   claim never panics
   claim terminates
 
-  // allow(slow-guard): The check only loops over the dimensions.
   @cube.keep(@grain_of(levels))
 }
 
@@ -376,6 +375,9 @@ pub fn SubtotalMap.query(self, by: [Str], filters: [Filter] = []) -> Answer fail
 
   wanted = @grain_of(by)
   numbered = filters.map(filter => @numbered(filter))
+
+  // An importer's proof that it never panics needs this step (test/importer.sh).
+  prove grain.suffices(@cube.details.grain, wanted, numbered)
   proof source_is_best(self, wanted, by, filters, numbered)
   (totals, source) = @cube.query(wanted, numbered)
   rows = @rows_of(totals, by.map(name => @names.level(name)))

@@ -55,11 +55,14 @@ pub fn Cube.has(self, level: Level, member: Id) -> Bool {
 }
 
 pub fn Cube.parent(self, level: Level, member: Id) -> Id {
+  require @has(level, member)
+
   @hierarchies[level.dimension].parent(level.depth, member)
 }
 
 // Adds a member, whose id is the next one on its level.
 pub fn Cube.add_member(edit self, level: Level, parent: Id) {
+  require level.depth > 0, has_level(@details.grain, level), @has(level.above(), parent)
   claim @hierarchies[level.dimension].parents_at(level.depth)
     == (old @hierarchies)[level.dimension].parents_at(level.depth) + [parent]
   claim every other: Level {
@@ -88,6 +91,7 @@ pub fn Cube.get(self, key: [Id]) -> Int? {
 }
 
 // Stores an amount under a key, or removes the key's entry if the amount is none.
+// allow(slow-guard): Its `require` only loops over the dimensions.
 pub fn Cube.put(edit self, key: [Id], amount: Int?) {
   require is_key(@hierarchies, key, @details.grain)
   claim @get(key) == amount
@@ -114,6 +118,7 @@ pub fn Cube.put(edit self, key: [Id], amount: Int?) {
 }
 
 // Returns the coarsest grain that tells apart the members of each of these levels.
+// allow(slow-guard): Its `require` only loops over the levels.
 pub fn Cube.grain_of(self, levels: [Level]) -> Grain {
   require levels.all(level => has_level(@details.grain, level))
   claim never panics
@@ -129,6 +134,7 @@ pub fn Cube.grain_of(self, levels: [Level]) -> Grain {
   grain
 }
 
+// allow(slow-guard): Its `require` only loops over the dimensions.
 pub fn Cube.member_at(self, group: [Id], grain: Grain, level: Level) -> Id {
   require is_key(@hierarchies, group, grain), has_level(grain, level)
 
@@ -179,6 +185,7 @@ pub fn Cube.source(self, grain: Grain, filters: [Filter]) -> read Totals {
 
 // Totals the entries that pass every filter, in the groups of a grain. Also returns the stored
 // table that it read.
+// allow(slow-guard): Its `require` only loops over the dimensions and the filters.
 pub fn Cube.query(self, grain: Grain, filters: [Filter]) -> (Totals, read Totals) {
   require suffices(@details.grain, grain, filters)
   claim result.0.grain == grain and result.0.has_real_groups(@hierarchies)
@@ -215,6 +222,7 @@ pub fn Cube.query(self, grain: Grain, filters: [Filter]) -> (Totals, read Totals
 }
 
 // Starts to keep a subtotal. Returns false if a table of that grain is stored already.
+// allow(slow-guard): Its `require` only loops over the dimensions.
 pub fn Cube.keep(edit self, grain: Grain) -> Bool {
   require covers(@details.grain, grain)
   claim never panics

@@ -5,7 +5,11 @@ import ./hierarchy { Depth, Hierarchy, Id, ancestor_exists, root }
 // One level of one dimension.
 pub data Level { dimension: Size, depth: Depth }
 
-pub fn Level.above(self) -> Level { Level { ..self, depth: @depth - 1 } }
+pub fn Level.above(self) -> Level {
+  require @depth > 0
+
+  Level { ..self, depth: @depth - 1 }
+}
 
 // A depth for each dimension. A dimension at depth 0 is totaled as a whole.
 pub type Grain = List<Depth>
@@ -32,6 +36,8 @@ pub fn suffices(stored: Grain, grain: Grain, filters: [Filter]) -> Bool {
 
 // Makes a grain just fine enough to tell a level's members apart, unless it already is.
 pub fn refine(edit grain: Grain, level: Level) {
+  require level.dimension < grain.size
+
   grain[level.dimension] = max(grain[level.dimension], level.depth)
 }
 
@@ -49,7 +55,11 @@ internal fn refine_to(edit grain: Grain, other: Grain) {
 
 // Whether a grain groups by a level that's above this one, in the same dimension. Only then can
 // moving one of the level's members take its amounts to another group.
-pub fn is_above(grain: Grain, level: Level) -> Bool { 0 < grain[level.dimension] < level.depth }
+pub fn is_above(grain: Grain, level: Level) -> Bool {
+  require level.dimension < grain.size
+
+  0 < grain[level.dimension] < level.depth
+}
 
 // Whether a key has a member of each dimension, at the depth that the grain gives.
 pub fn is_key(hierarchies: [Hierarchy], key: [Id], grain: Grain) -> Bool {

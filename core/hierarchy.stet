@@ -28,7 +28,11 @@ pub fn Hierarchy.has(self, depth: Depth, member: Id) -> Bool {
   depth < @parents.size and member < @parents[depth].size
 }
 
-pub fn Hierarchy.parent(self, depth: Depth, member: Id) -> Id { @parents[depth][member] }
+pub fn Hierarchy.parent(self, depth: Depth, member: Id) -> Id {
+  require @has(depth, member)
+
+  @parents[depth][member]
+}
 
 // Returns the member at the depth `to` that's above a member at the depth `from`, or is that
 // member.

@@ -9,11 +9,17 @@ pub data Total { sum: i128, entries: Int }
 
 pub const nothing = Total { sum: 0, entries: 0 }
 
-pub fn Total.plus(self, other: Total) -> Total {
+internal fn Total.plus(self, other: Total) -> Total {
+  proved require (@sum + other.sum).abs() < 1 << 127, (@entries + other.entries).abs() < 1 << 63
+
   Total { sum: @sum + other.sum, entries: @entries + other.entries }
 }
 
-pub fn Total.negated(self) -> Total { Total { sum: -@sum, entries: -@entries } }
+internal fn Total.negated(self) -> Total {
+  proved require @sum > -(1 << 127), @entries > -(1 << 63)
+
+  Total { sum: -@sum, entries: -@entries }
+}
 
 pub type Sign = plus | minus
 
