@@ -85,6 +85,8 @@ core/cube.stet and the rest in subtotals.stet and answer.stet, in words that mea
   new parent, and changes no other parent. Neither changes an entry.
 - `keep` and `discard` add or drop just the table that they're given. No other call changes which
   tables are kept.
+- `keep` scans no table but the one that a query by its levels would. `set`, `add`, `remove`,
+  `add_members` and `discard` scan none.
 - `get`, `entry_count`, `members`, `parent` and `tables` report what the map holds.
 - A call is refused exactly when one of the reasons in problem.stet applies, and then it changes
   nothing. Its `Problem` names something that's wrong with the first argument that's wrong.
@@ -93,8 +95,8 @@ core/cube.stet and the rest in subtotals.stet and answer.stet, in words that mea
 The proofs stop at these points.
 - They assume that memory doesn't run out. That includes filling one of Stet's Maps or Sets, which
   hold 2^32 - 1 entries or members.
-- They say nothing about time. The claim on what a query scans is about `Totals.add_all`, the one
-  function that scans a table, so it wouldn't notice a scan that was written some other way.
+- They say nothing about time. The claims on what a call scans are about `Totals.add_all`, the one
+  function that scans a table, so they wouldn't notice a scan that was written some other way.
 - A call that's added later has to keep the subtotals right, and not panic (proofs/no_panics.stet).
   If it's a method, it also has to change nothing if it's refused. It needs claims of its own for
   the rest, including that it comes to an end.

@@ -45,6 +45,9 @@ pub type SubtotalMap { names: Catalog, cube: Cube }
   claim every pub method except [set, add, remove] { identical(@cube.details, old @cube.details) }
   claim every pub method except [keep, discard] { @cube.kept() == (old @cube).kept() }
 
+  // Of the calls that change the map, only these two scan a table.
+  claim every pub method except [keep, move] { Totals.add_all never called }
+
 // Makes an empty map. Other calls name a level without its dimension, so no two levels may have the
 // same name.
 pub fn SubtotalMap.new(dimensions: [Dimension]) -> SubtotalMap fails Problem {
@@ -316,10 +319,15 @@ pub fn SubtotalMap.keep(edit self, levels: [Str]) -> ignorable Bool fails Proble
       and @cube.kept() == kept + if result { [grain] } else { [] }
   }
 
+  // It scans no table but the one that a query by these levels would.
+  claim Totals.add_all.calls.size <= 1
+  claim before Totals.add_all(finer: scanned) { (old self).is_best(scanned, levels, []) }
   claim never panics
   claim terminates
 
-  @cube.keep(@grain_of(levels))
+  wanted = @grain_of(levels)
+  proof source_is_best(self, wanted, levels, [], [])
+  @cube.keep(wanted)
 }
 
 // Stops keeping the subtotals for a combination of levels. Returns false if they weren't kept. The
