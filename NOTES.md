@@ -7,6 +7,9 @@
   each: `set` and `add`.
 - Does a move rewrite the past? Here it does: all of a shop's amounts go to its new region,
   whatever their day.
+- How fast does a move have to be? Here it reads a whole table, which is all the entries unless a
+  suitable subtotal is kept (README.md), so moving many members is slow on a large map. An index of
+  each member's entries would avoid that, at a cost in memory and on every edit.
 
 ## Rules that must always hold
 1. Every subtotal equals the sum of the detailed entries beneath it, after any edit.

@@ -58,9 +58,15 @@ demo/main.stet is a longer example, which `stet run demo/main.stet` builds and r
 ## What it costs
 
 An edit updates one row of each stored table. A query reads every row of the table that it uses,
-even if it has a filter. A move makes one query for the member's amounts, so if you move shops
-often, keep a table that's by shop. These are rough times for a million entries and two tables of
-subtotals, from test/million.stet.
+even if it has a filter.
+
+A move makes one query for the member's amounts, in enough detail for every subtotal that's by a
+level above the member. It does so even if the member has no entries, or its totals end up where
+they were. So if you move shops often, keep one table that's by shop and by those subtotals' other
+levels. Beside `["country", "month"]` that's `["shop", "month"]`. With just `["shop"]`, each move
+would still read all the entries.
+
+These are rough times for a million entries and two tables of subtotals, from test/million.stet.
 
 | Call | Time |
 |-|-|
@@ -104,9 +110,9 @@ The proofs stop at these points.
 ## What's only tested
 
 - How a `Problem` is worded, and which fault it names if one argument has several.
-- That calls don't scan the entries when they needn't. On a million entries, test/million.stet fails
-  if a query, an edit, a `keep` or a move that can do without takes a twentieth as long as a scan.
-  The times in the table above aren't checked.
+- Which table a move reads, and how long calls take. On a million entries, test/million.stet fails
+  if an `add`, or a query, a `keep` or a move that a small table can serve, takes a twentieth as
+  long as a scan. The times in the table above aren't checked.
 - That a program which adds the package can run the example above, and prove claims of its own that
   rest on the package's, including `claim never panics` (test/importer.sh). The stricter line
   `must not panic` is refused in a program that edits or queries a map.

@@ -25,16 +25,17 @@ fn quickest<E>(work: fn() fails E) -> Duration fails E {
 }
 
 // A call that reads a small table would give the same answer if it scanned the entries, so only its
-// time shows that it didn't. Each of these calls takes less than a thousandth of a scan.
+// time shows that it didn't. Each of these calls takes less than a two-hundredth of a scan.
 fn check_skips_entries(sales: SubtotalMap) {
   shop = Filter { level: "shop", members: ["shop 7"] }
   region = Filter { level: "region", members: ["r7"] }
   scan = quickest(() => { _ = sales.query(["month"], [shop]) })
 
-  // With no subtotal by month, the one by region is fine enough for a region's move.
+  // With no subtotal by month, those by region and by shop are fine enough for their moves.
   var edited = copy sales
   edited.discard(["country", "month"])
   edited.keep(["country"])
+  edited.keep(["shop"])
   for (what, duration) in [
     ("a query", quickest(() => { _ = sales.query(["country"]) })),
     ("a query with a filter", quickest(() => { _ = sales.query([], [region]) })),
@@ -47,10 +48,17 @@ fn check_skips_entries(sales: SubtotalMap) {
       }),
     ),
     (
-      "a move",
+      "a region's move",
       quickest(() => {
         edited.move("region", "r7", to: "c1")
         edited.move("region", "r7", to: "c0")
+      }),
+    ),
+    (
+      "a shop's move",
+      quickest(() => {
+        edited.move("shop", "shop 7", to: "r1")
+        edited.move("shop", "shop 7", to: "r0")
       }),
     ),
   ] {
