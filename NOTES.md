@@ -31,7 +31,6 @@
 - `add` is refused if the entry's own amount would leave the range of an Int.
 - `get`, `remove` and filters refuse a member that was never declared, so that a typo isn't taken
   for missing data.
-- If several of a call's arguments are wrong, the `Problem` is about the first.
 - `add_members` never moves a member. A path that gives one a different parent is refused, even if
   that was its parent before a move.
 - A member stays declared when its entries are gone. Members can't be removed or renamed.
