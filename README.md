@@ -79,7 +79,8 @@ These are rough times for a million entries and two tables of subtotals, from te
 ## What's proved
 
 These are proved of the calls above, for any dimensions and any names. The first is claimed in
-core/cube.stet and the rest in subtotals.stet and answer.stet, in words that meaning.stet defines.
+core/cube.stet and the rest in subtotals.stet and answer.stet, in words that meaning.stet and
+refusals.stet define.
 - Every subtotal has the sum and the number of the entries beneath it, after any call.
 - Each row of an answer has the sum and the number of the entries that pass the filters and are
   beneath its labels. A group has a row exactly when it has such an entry, even if the sum is zero.
