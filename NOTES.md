@@ -1,24 +1,19 @@
 # Notes
 
 ## Open questions
-- Can an entry hold several measures, such as revenue and units? The spec says "measures" and
-  "amounts". Here a key holds one whole number, so two measures take two maps.
-- Does inserting under a key that's in use replace its amount or add to it? There's a call for
-  each: `set` and `add`.
-- Does a move rewrite the past? Here it does: all of a shop's amounts go to its new region,
-  whatever their day.
-- How fast does a move have to be? Here it reads a whole table, which is all the entries unless a
-  suitable subtotal is kept (README.md), so moving many members is slow on a large map. An index of
-  each member's entries would avoid that, at a cost in memory and on every edit.
+None.
 
 ## Rules that must always hold
-1. Every subtotal equals the sum of the detailed entries beneath it, after any edit.
+1. For every measure, every subtotal equals the sum of the entries beneath it, after any call.
 2. A query's answer is what adding up the detailed entries would give, whichever tables are kept.
 3. A query uses the stored table with the fewest rows that can answer it, and says which.
 4. A group disappears when its last entry does, and a group that sums to zero stays.
-5. A member that moves takes its amounts with it. None is lost or counted twice.
-6. A call that's refused changes nothing.
+5. A member that moves takes its amounts with it, in every measure. None is lost or counted twice.
+6. A call that's refused changes nothing, in any measure.
 7. A call that breaks no rule is accepted, and no call panics.
+8. Measures never mix. Each one's sums and counts are what a map that held it alone would give,
+   whatever is done to the others.
+9. A missing amount isn't zero. An entry holds at least one amount, and goes when its last one does.
 
 ## Other rules
 - If tables tie for the fewest rows, a subtotal is used before the detailed entries, and the
@@ -27,8 +22,15 @@
   query groups or filters by. Which members a filter names makes no difference.
 - A query that no entry passes has no rows, even if it groups by nothing.
 - A filter with no members passes nothing.
-- An amount of 0 is an entry like any other. Only `remove` takes an entry away.
-- `add` is refused if the entry's own amount would leave the range of an Int.
+- An amount of 0 is held like any other, and keeps its entry.
+- Adding is refused if one of the entry's own amounts would leave the range of an Int. `add_amounts`
+  names that measure. The plain `add` names none, and fails with `amount_out_of_range` on any map.
+- An edit's key is checked first, then its measures' names, and then the range. If several measures
+  are at fault, the refusal names the first that the call lists.
+- Looking up an unknown measure in an answer is refused even if no row has those labels.
+- An answer keeps the measures that the map had when it was queried.
+- The main measure never changes. Dropping another keeps the rest in their order.
+- A move rewrites the past: all of a shop's amounts go to its new region, whatever their day.
 - `get`, `remove` and filters refuse a member that was never declared, so that a typo isn't taken
   for missing data.
 - `add_members` never moves a member. A path that gives one a different parent is refused, even if
