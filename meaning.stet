@@ -147,7 +147,7 @@ spec fn SubtotalMap.adds_up(self, row: Row, by: [Str], filters: [Filter]) -> Boo
   row.entries > 0
     and row.entries == entries.sum(entry => Int(@counts_in(entry.key, row, by, filters)))
     and row.sum == entries.sum(entry => if @counts_in(entry.key, row, by, filters) {
-      entry.value.sum
+      @cube.details.amount(entry.key, main_measure) else 0
     } else {
       0
     })
@@ -156,14 +156,15 @@ spec fn SubtotalMap.adds_up(self, row: Row, by: [Str], filters: [Filter]) -> Boo
 // The entry that these names spell has this amount, or there's no such entry and it's none.
 spec fn SubtotalMap.has_amount(self, key: [Str], amount: Int?) -> Bool {
   every ids: List<Id> {
-    if @names.spells(ids, key) { amount == @cube.details.rows.get(ids)?.sum }
+    if @names.spells(ids, key) { amount == @cube.details.amount(ids, main_measure) }
   }
 }
 
 // Every entry but the one that these names spell is as it was.
 spec fn SubtotalMap.differs_only_at(self, before: SubtotalMap, key: [Str]) -> Bool {
-  every ids: List<Id> {
-    @names.spells(ids, key) or @cube.details.rows.get(ids) == before.cube.details.rows.get(ids)
+  every ids: List<Id>, measure: Measure {
+    @names.spells(ids, key)
+      or @cube.details.amount(ids, measure) == before.cube.details.amount(ids, measure)
   }
 }
 

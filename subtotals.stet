@@ -13,7 +13,7 @@ import ./core/grain {
 }
 import ./core/hierarchy { Id, climbs_in_stages, root }
 import ./core/summary { has_occupied_groups, moves_only, summarizes }
-import ./core/totals { Totals }
+import ./core/totals { Measure, Totals }
 import ./problem
 
 pub type Answer = answer.Answer
@@ -21,6 +21,8 @@ pub type Dimension = catalog.Dimension
 pub type Problem = problem.Problem
 pub type Row = answer.Row
 pub type StoredTable = answer.StoredTable
+
+const main_measure: Measure = 0
 
 // Passes the entries that are beneath any of these members. With no members, it passes none.
 pub data Filter { level: Text, members: List<Text> }
@@ -32,6 +34,7 @@ pub type SubtotalMap { names: Catalog, cube: Cube }
     @cube.details.grain[index] == dimension.levels.size
   }
   claim every level: Level { @names.member_count(level) == @cube.member_count(level) }
+  claim @cube.measure_count() == 1
 
   // A call that's refused changes nothing, and each of the others changes only its own part.
   claim every pub method {
@@ -64,7 +67,7 @@ pub fn SubtotalMap.new(dimensions: [Dimension]) -> SubtotalMap fails Problem {
   claim terminates
 
   names = Catalog.new(dimensions)
-  SubtotalMap { cube: Cube.new(names.level_counts()), names }
+  SubtotalMap { cube: Cube.new(names.level_counts(), 1), names }
 }
 
 // Declares each member of a path, such as ["France", "North", "Lille"], that isn't declared yet. A
@@ -239,7 +242,7 @@ pub fn SubtotalMap.get(self, key: [Str]) -> Int? fails Problem {
   claim never panics
   claim terminates
 
-  @cube.get(@ids_of(key))
+  @cube.get(@ids_of(key), main_measure)
 }
 
 // Stores an amount under a key, in place of any that's there. An amount of 0 is an entry too.
@@ -251,7 +254,10 @@ pub fn SubtotalMap.set(edit self, key: [Str], amount: Int) fails Problem {
   claim never panics
   claim terminates
 
-  @cube.put(@ids_of(key), amount)
+  ids = @ids_of(key)
+  var amounts = @cube.amounts(ids)
+  amounts[main_measure] = amount
+  @cube.put(ids, amounts)
 }
 
 // Adds to the amount under a key. A key that has no entry gets one.
@@ -272,8 +278,10 @@ pub fn SubtotalMap.add(edit self, key: [Str], amount: Int) fails Problem {
   claim terminates
 
   ids = @ids_of(key)
-  sum = (@cube.get(ids) else 0).checked_add(amount) else fail Problem.amount_out_of_range
-  @cube.put(ids, sum)
+  var amounts = @cube.amounts(ids)
+  sum = (amounts[main_measure] else 0).checked_add(amount) else fail Problem.amount_out_of_range
+  amounts[main_measure] = sum
+  @cube.put(ids, amounts)
 }
 
 // Removes a key's entry and returns its amount, or returns none if it had no entry.
@@ -286,8 +294,8 @@ pub fn SubtotalMap.remove(edit self, key: [Str]) -> ignorable Int? fails Problem
   claim terminates
 
   ids = @ids_of(key)
-  amount = try @cube.get(ids)
-  @cube.put(ids, none)
+  amount = @cube.get(ids, main_measure)
+  @cube.put(ids, List<Int?>.filled(@cube.measure_count(), none))
   amount
 }
 
@@ -395,11 +403,11 @@ pub fn SubtotalMap.query(self, by: [Str], filters: [Filter] = []) -> Answer fail
 }
 
 fn SubtotalMap.rows_of(self, totals: Totals, levels: [Level]) -> List<Row> {
-  proved require totals.has_real_groups(@cube.hierarchies)
+  proved require totals.has_real_groups(@cube.hierarchies), totals.columns.size > 0
   proved require every level in levels { @names.has_level(level) and reaches(totals.grain, level) }
   claim result.size == totals.rows.size and every at, entry in totals.rows.entry_list() {
-    result[at].sum == entry.value.sum
-      and result[at].entries == entry.value.entries
+    result[at].sum == totals.tally(entry.key, main_measure).sum
+      and result[at].entries == entry.value
       and @are_over(result[at].labels, levels, entry.key, totals.grain)
   }
 
@@ -407,8 +415,8 @@ fn SubtotalMap.rows_of(self, totals: Totals, levels: [Level]) -> List<Row> {
 
   List.filled_by(totals.rows.size, at => Row {
     labels: @labels(totals.rows.key_at(at), totals.grain, levels),
-    sum: totals.rows.value_at(at).sum,
-    entries: totals.rows.value_at(at).entries,
+    sum: totals.columns[main_measure][at].sum,
+    entries: totals.rows.value_at(at),
   })
 }
 

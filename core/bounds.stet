@@ -2,15 +2,15 @@
 
 import ./grain { Filter, lifted }
 import ./hierarchy { Depth, Hierarchy, Id, root }
-import ./summary { has_single_entries, rolls_up, summarizes }
-import ./totals { Part, Totals, share }
+import ./summary { has_single_amounts, has_single_entries, rolls_up, summarizes }
+import ./totals { Part, Totals }
 
 // A Map holds no more than this.
 pub const max_entries = 1 << 32
 
 // A number is no further from zero than so many entries could add up to.
 pub spec fn is_within(number: Int, part: Part, entries: Int) -> Bool {
-  if part is :sum { number.abs() <= entries * (1 << 63) } else { number.abs() <= entries }
+  if part is :sum(_) { number.abs() <= entries * (1 << 63) } else { number.abs() <= entries }
 }
 
 // Each group holds no more than so many full maps could.
@@ -20,10 +20,12 @@ pub spec fn holds_within(totals: Totals, maps: Int) -> Bool {
   }
 }
 
-// Each row's sum is one that its entries could have, and all those entries would fit in a map.
+// Each row's tallies are ones that its entries could have, and all those entries would fit in a
+// map.
 pub spec fn is_plausible(totals: Totals) -> Bool {
-  (every _, total in totals.rows { is_within(total.sum, :sum, total.entries) })
-    and totals.rows.entry_list().sum(row => row.value.entries) <= max_entries
+  (every group, entries in totals.rows {
+    every part: Part { is_within(totals.held(group, part), part, entries) }
+  }) and totals.rows.entry_list().sum(row => row.value) <= max_entries
 }
 
 proof fn sum_is_within<T: Exact>(
@@ -52,20 +54,19 @@ pub proof fn scan_is_within(
 
   spec rows = totals.rows.entry_list()
   spec scanned =
-    rows[..count].sum(row => share(row, hierarchies, totals.grain, to, filters, group, part))
+    rows[..count].sum(row => totals.share(row.key, hierarchies, to, filters, group, part))
   claim is_within(scanned, part, max_entries)
 
   sum_is_within(
     rows[..count],
     part,
-    row => share(row, hierarchies, totals.grain, to, filters, group, part),
-    row => row.value.entries,
+    row => totals.share(row.key, hierarchies, to, filters, group, part),
+    row => row.value,
   )
 }
 
 pub proof fn details_are_plausible(details: Totals) {
-  require has_single_entries(details)
-  require every _, total in details.rows { Int.min_value() <= total.sum <= Int.max_value() }
+  require has_single_entries(details), has_single_amounts(details)
   claim is_plausible(details)
 }
 
@@ -85,12 +86,14 @@ pub proof fn summary_is_plausible(
     scan_is_within(details, details.rows.size, hierarchies, totals.grain, filters, group, part)
   }
 
-  prove every group, total in totals.rows { is_within(total.sum, :sum, total.entries) } by {
+  prove every group: List<Id>, part: Part {
+    is_within(totals.held(group, part), part, totals.held(group, :entries))
+  } by {
     sum_is_within(
       details.rows.entry_list(),
-      :sum,
-      row => share(row, hierarchies, details.grain, totals.grain, filters, group, :sum),
-      row => share(row, hierarchies, details.grain, totals.grain, filters, group, :entries),
+      part,
+      row => details.share(row.key, hierarchies, totals.grain, filters, group, part),
+      row => details.share(row.key, hierarchies, totals.grain, filters, group, :entries),
     )
   }
 
@@ -99,6 +102,6 @@ pub proof fn summary_is_plausible(
   spec everything = hierarchies.map(_ => root)
   prove every key: List<Id> { lifted(hierarchies, key, totals.grain, top) == everything }
   rolls_up(totals, details, hierarchies, filters, top, [], everything, :entries)
-  prove totals.rows.entry_list().sum(row => row.value.entries)
+  prove totals.rows.entry_list().sum(row => row.value)
     == totals.beneath(hierarchies, top, [], everything, :entries)
 }

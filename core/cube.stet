@@ -8,10 +8,10 @@ import ./grain {
 import ./hierarchy { Hierarchy, Id }
 import ./summary {
   adding_keeps_sums, can_answer, groups_are_real, has_no_more_rows, has_occupied_groups,
-  has_single_entries, moves_only, moving_keeps_sums, rolls_up, rows_follow_entries,
-  shifting_keeps_sums, summarizes,
+  has_single_amounts, has_single_entries, moves_only, moving_keeps_sums, rolls_up,
+  rows_follow_entries, shifting_keeps_sums, summarizes,
 }
-import ./totals { Part, Sign, Total, Totals, nothing }
+import ./totals { Change, Measure, Part, Sign, Tally, Totals, nothing }
 
 pub type Cube {
   pub readonly hierarchies: List<Hierarchy>,
@@ -23,9 +23,14 @@ pub type Cube {
     hierarchy.level_count() == @details.grain[dimension]
   }
   claim every key, _ in @details.rows { is_key(@hierarchies, key, @details.grain) }
-  claim every _, total in @details.rows { Int.min_value() <= total.sum <= Int.max_value() }
+  claim has_single_amounts(@details)
 
-  // Every subtotal equals the sum of the detailed entries beneath it.
+  // An entry goes when its last amount does.
+  claim every key, _ in @details.rows {
+    any measure in 0..@measure_count() { @details.amount(key, measure) is not none }
+  }
+
+  // For every measure, every subtotal equals the sum of the detailed entries beneath it.
   claim every subtotal in @subtotals { summarizes(subtotal, @details, @hierarchies, []) }
 
   // No table is stored twice.
@@ -35,19 +40,20 @@ pub type Cube {
   }
 
   claim every pub method { @details.grain == old @details.grain }
+  claim every pub method { @measure_count() == (old self).measure_count() }
   claim every pub method except [add_member] {
     every level: Level { @member_count(level) == (old self).member_count(level) }
   }
   claim every pub method except [keep, discard] { @kept() == (old self).kept() }
 
 // Makes an empty cube, given the number of levels in each dimension.
-pub fn Cube.new(level_counts: [Size]) -> Cube {
-  claim result.details.grain == level_counts
+pub fn Cube.new(level_counts: [Size], measure_count: Size) -> Cube {
+  claim result.details.grain == level_counts and result.measure_count() == measure_count
   claim result.details.rows.is_empty() and result.subtotals.is_empty()
   claim every level: Level { result.member_count(level) == 0 }
 
   hierarchies = level_counts.map(count => Hierarchy.new(count))
-  Cube { hierarchies, details: Totals.new(copy level_counts), subtotals: [] }
+  Cube { hierarchies, details: Totals.new(copy level_counts, measure_count), subtotals: [] }
 }
 
 pub fn Cube.has(self, level: Level, member: Id) -> Bool {
@@ -82,26 +88,59 @@ pub fn Cube.add_member(edit self, level: Level, parent: Id) {
 
 pub fn Cube.entry_count(self) -> Size { @details.rows.size }
 
-pub fn Cube.get(self, key: [Id]) -> Int? {
-  claim result == @details.rows.get(key)?.sum
+pub fn Cube.measure_count(self) -> Size { @details.columns.size }
+
+pub fn Cube.get(self, key: [Id], measure: Measure) -> Int? {
+  require measure < @measure_count()
+  claim result == @details.amount(key, measure)
   claim never panics
 
-  total = try @details.rows.get(key)
-  Int(total.sum)
+  amount_in(@tally_at(@details.rows.position(key), measure))
 }
 
-// Stores an amount under a key, or removes the key's entry if the amount is none.
+// Returns a key's amount of each measure. They're all missing if it has no entry.
+pub fn Cube.amounts(self, key: [Id]) -> List<Int?> {
+  claim result.size == @measure_count()
+  claim every measure, amount in result { amount == @details.amount(key, measure) }
+  claim never panics
+
+  row = @details.rows.position(key)
+  List.filled_by(@measure_count(), measure => amount_in(@tally_at(row, measure)))
+}
+
+fn Cube.tally_at(self, row: Int?, measure: Measure) -> Tally {
+  if row is some(at) { @details.columns[measure][at] } else { nothing }
+}
+
+fn amount_in(tally: Tally) -> Int? {
+  if tally.count == 0 { none } else { Int(tally.sum) }
+}
+
+fn tally_of(amount: Int?) -> Tally {
+  if amount is some(sum) { Tally { sum, count: 1 } } else { nothing }
+}
+
+// Stores an amount of each measure under a key, or removes the key's entry if they're all missing.
 // allow(slow-guard): Its `require` only loops over the dimensions.
-pub fn Cube.put(edit self, key: [Id], amount: Int?) {
-  require is_key(@hierarchies, key, @details.grain)
-  claim @get(key) == amount
-  claim every other: List<Id> { other == key or @get(other) == (old self).get(other) }
+pub fn Cube.put(edit self, key: [Id], amounts: [Int?]) {
+  require is_key(@hierarchies, key, @details.grain), amounts.size == @measure_count()
+  claim every measure, amount in amounts { @details.amount(key, measure) == amount }
+  claim every other: List<Id>, measure: Measure {
+    other == key or @details.amount(other, measure) == (old @details).amount(other, measure)
+  }
+
   claim identical(@hierarchies, old @hierarchies)
   claim never panics
 
   proof details_are_plausible(@details)
-  wanted = if amount is some(sum) { Total { sum, entries: 1 } } else { nothing }
-  change = wanted.plus(@details.of(key).negated())
+  row = @details.rows.position(key)
+  change = Change {
+    entries: Int(amounts.any(amount => amount is not none)) - Int(row is not none),
+    tallies: List.filled_by(amounts.size, measure => {
+      tally_of(amounts[measure]).plus(@tally_at(row, measure).negated())
+    }),
+  }
+
   @details.add(key, change)
   var group = List<Id>()
   for index, edit subtotal in @subtotals {
@@ -205,7 +244,7 @@ pub fn Cube.query(self, grain: Grain, filters: [Filter]) -> (Totals, read Totals
     summary_is_plausible(source, @details, @hierarchies, [])
   }
 
-  var totals = Totals.new(grain)
+  var totals = Totals.new(grain, @measure_count())
   totals.add_all(@hierarchies, source, filters, :plus)
   prove every group: List<Id>, part: Part {
     source.beneath(@hierarchies, grain, filters, group, part)
@@ -300,6 +339,7 @@ fn Cube.amounts_to_shift(self, filter: Filter) -> Totals {
   proved require reaches(@details.grain, filter.level)
   claim never panics
   claim result.has_real_groups(@hierarchies) and is_plausible(result)
+  claim result.columns.size == @measure_count()
   claim every subtotal in @subtotals {
     if is_above(subtotal.grain, filter.level) {
       summarizes(result, @details, @hierarchies, [filter])
@@ -309,7 +349,10 @@ fn Cube.amounts_to_shift(self, filter: Filter) -> Totals {
 
   level = filter.level
   var needed = @grain_of([level])
-  if not @subtotals.any(subtotal => is_above(subtotal.grain, level)) { return Totals.new(needed) }
+  if not @subtotals.any(subtotal => is_above(subtotal.grain, level)) {
+    return Totals.new(needed, @measure_count())
+  }
+
   for index, subtotal in @subtotals {
     invariant covers(@details.grain, needed)
       and level.dimension < needed.size
@@ -345,6 +388,7 @@ fn shift(
 
   proved require every subtotal in subtotals {
     level.dimension < subtotal.grain.size
+      and subtotal.columns.size == moved.columns.size
       and if is_above(subtotal.grain, level) { covers(moved.grain, subtotal.grain) }
   }
 

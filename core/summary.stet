@@ -10,19 +10,21 @@ import ./grain {
 import ./hierarchy {
   Depth, Hierarchy, Id, adding_moves_nothing, ancestor_exists, climbs_in_stages, others_stay,
 }
-import ./totals { Part, Totals, share }
+import ./totals { Measure, Part, Totals, nothing }
 
-// For each group, the table has the sum and the number of the entries that are beneath it and pass
-// the filters.
+// For each group, the table has the number of the entries that are beneath it and pass the filters,
+// and each measure's tally of those entries.
 pub spec fn summarizes(
   totals: Totals,
   details: Totals,
   hierarchies: [Hierarchy],
   filters: [Filter],
 ) -> Bool {
-  covers(details.grain, totals.grain) and every group: List<Id>, part: Part {
-    totals.held(group, part) == details.beneath(hierarchies, totals.grain, filters, group, part)
-  }
+  covers(details.grain, totals.grain)
+    and totals.columns.size == details.columns.size
+    and every group: List<Id>, part: Part {
+      totals.held(group, part) == details.beneath(hierarchies, totals.grain, filters, group, part)
+    }
 }
 
 // The table has a row for just those groups that have an entry beneath them which passes the
@@ -41,7 +43,15 @@ pub spec fn has_occupied_groups(
 }
 
 pub spec fn has_single_entries(details: Totals) -> Bool {
-  every _, total in details.rows { total.entries == 1 }
+  every _, entries in details.rows { entries == 1 }
+}
+
+// Each tally is of one amount or of none.
+pub spec fn has_single_amounts(details: Totals) -> Bool {
+  every key: List<Id>, measure: Measure {
+    tally = details.tally(key, measure)
+    tally == nothing or (tally.count == 1 and Int.min_value() <= tally.sum <= Int.max_value())
+  }
 }
 
 // A table of the grain `stored` has the detail for these groups and these filters.
@@ -158,23 +168,21 @@ pub proof fn rolls_up(
   spec fine = details.grain
   spec middle = totals.grain
   prove every row in rows {
-    share(row, hierarchies, middle, to, later, group, part) == entries.sum(entry => {
+    totals.share(row.key, hierarchies, to, later, group, part) == entries.sum(entry => {
       if not falls_in(row.key, hierarchies, middle, to, later, group) {
         0
       } else {
-        share(entry, hierarchies, fine, middle, earlier, row.key, part)
+        details.share(entry.key, hierarchies, middle, earlier, row.key, part)
       }
     })
-  } by {
-    prove totals.held(row.key, part) == row.value.get(part)
   }
 
   prove every entry in entries {
-    share(entry, hierarchies, fine, to, earlier + later, group, part) == rows.sum(row => {
+    details.share(entry.key, hierarchies, to, earlier + later, group, part) == rows.sum(row => {
       if not falls_in(row.key, hierarchies, middle, to, later, group) {
         0
       } else {
-        share(entry, hierarchies, fine, middle, earlier, row.key, part)
+        details.share(entry.key, hierarchies, middle, earlier, row.key, part)
       }
     })
   } by {
@@ -188,11 +196,11 @@ pub proof fn rolls_up(
       if not falls_in(row.key, hierarchies, middle, to, later, group) {
         0
       } else {
-        share(entry, hierarchies, fine, middle, earlier, row.key, part)
+        details.share(entry.key, hierarchies, middle, earlier, row.key, part)
       }
     },
-    row => share(row, hierarchies, middle, to, later, group, part),
-    entry => share(entry, hierarchies, fine, to, earlier + later, group, part),
+    row => totals.share(row.key, hierarchies, to, later, group, part),
+    entry => details.share(entry.key, hierarchies, to, earlier + later, group, part),
   )
 }
 
@@ -338,10 +346,10 @@ pub proof fn shifting_keeps_sums(
     rolls_up(moved, details, before, [filter], to, [], group, part)
     rolls_up(moved, details, after, [filter], to, [], group, part)
     prove every entry in details.rows.entry_list() {
-      share(entry, before, details.grain, to, [], group, part)
-          - share(entry, before, details.grain, to, [filter], group, part)
-        == share(entry, after, details.grain, to, [], group, part)
-          - share(entry, after, details.grain, to, [filter], group, part)
+      details.share(entry.key, before, to, [], group, part)
+          - details.share(entry.key, before, to, [filter], group, part)
+        == details.share(entry.key, after, to, [], group, part)
+          - details.share(entry.key, after, to, [filter], group, part)
     } by {
       key_stays(before, after, filter.level, member, entry.key, details.grain, to)
     }

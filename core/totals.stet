@@ -4,40 +4,56 @@ import ./bounds { holds_within, is_plausible, is_within, max_entries, scan_is_wi
 import ./grain { Filter, Grain, covers, falls_in, is_key, lift, passes, reaches }
 import ./hierarchy { Depth, Hierarchy, Id }
 
-// The sum is wide enough for the 2^32 entries that a Map can hold, whatever their amounts.
-pub data Total { sum: i128, entries: Int }
+// A measure's position among the map's measures.
+pub type Measure = Size
 
-pub const nothing = Total { sum: 0, entries: 0 }
+// One measure's sum in a group, and how many of the group's entries hold that measure. The sum is
+// wide enough for the 2^32 entries that a Map can hold, whatever their amounts.
+pub data Tally { sum: i128, count: Int }
 
-internal fn Total.plus(self, other: Total) -> Total {
-  proved require (@sum + other.sum).abs() < 1 << 127, (@entries + other.entries).abs() < 1 << 63
+pub const nothing = Tally { sum: 0, count: 0 }
 
-  Total { sum: @sum + other.sum, entries: @entries + other.entries }
+internal fn Tally.plus(self, other: Tally) -> Tally {
+  proved require (@sum + other.sum).abs() < 1 << 127, (@count + other.count).abs() < 1 << 63
+
+  Tally { sum: @sum + other.sum, count: @count + other.count }
 }
 
-internal fn Total.negated(self) -> Total {
-  proved require @sum > -(1 << 127), @entries > -(1 << 63)
+internal fn Tally.negated(self) -> Tally {
+  proved require @sum > -(1 << 127), @count > -(1 << 63)
 
-  Total { sum: -@sum, entries: -@entries }
+  Tally { sum: -@sum, count: -@count }
 }
+
+// What to add to a group's number of entries, and to each measure's tally.
+pub data Change { entries: Int, tallies: List<Tally> }
 
 pub type Sign = plus | minus
 
-// A group has one member for each dimension, at the depth that the grain gives.
-pub type Totals { pub readonly grain: Grain, pub readonly rows: Map<List<Id>, Total> }
-  claim every _, total in @rows { total != nothing }
+// A group has one member for each dimension, at the depth that the grain gives. `rows` counts each
+// group's entries. A measure's tallies are in a column, in the order of the rows, so that a row
+// needs no list of its own.
+pub type Totals {
+  pub readonly grain: Grain,
+  pub readonly rows: Map<List<Id>, Int>,
+  pub readonly columns: List<List<Tally>>,
+}
+  claim every column in @columns { column.size == @rows.size }
+  claim every group, _ in @rows {
+    any part: Part { @held(group, part) != 0 }
+  }
 
-pub fn Totals.new(take grain: Grain) -> Totals { Totals { grain, rows: Map() } }
-
-pub fn Totals.of(self, group: [Id]) -> Total { @rows.get(group) else nothing }
+pub fn Totals.new(take grain: Grain, measure_count: Size) -> Totals {
+  Totals { grain, rows: Map(), columns: List.filled(measure_count, List<Tally>()) }
+}
 
 // A group that's left with nothing loses its row. One that sums to zero still counts its entries,
 // and so stays.
-internal fn Totals.add(edit self, group: [Id], change: Total) {
-  proved require (@held(group, :sum) + change.sum).abs() < 1 << 127
-  proved require (@held(group, :entries) + change.entries).abs() < 1 << 63
+internal fn Totals.add(edit self, group: [Id], change: Change) {
+  proved require change.tallies.size == @columns.size
+  proved require every part: Part { fits(@held(group, part) + change.get(part), part) }
   claim never panics
-  claim @grain == old @grain
+  claim @grain == old @grain and @columns.size == old @columns.size
   claim every other: List<Id>, part: Part {
     @held(other, part)
       == (old self).held(other, part) + if other == group { change.get(part) } else { 0 }
@@ -49,9 +65,17 @@ internal fn Totals.add(edit self, group: [Id], change: Total) {
         + if falls_in(group, hierarchies, @grain, to, [], coarse) { change.get(part) } else { 0 }
   }
 
-  edit total = @rows.get_or_insert(group, nothing)
-  total = total.plus(change)
-  if total == nothing { @rows.swap_remove(group) }
+  at = @rows.position_or_insert(group, 0)
+  @rows.value_at(at) += change.entries
+  for measure, edit column in @columns {
+    if at == column.size { column.push(nothing) }
+    column[at] = column[at].plus(change.tallies[measure])
+  }
+
+  if @rows.value_at(at) == 0 and @columns.all(column => column[at] == nothing) {
+    @rows.swap_remove(group)
+    for edit column in @columns { column.swap_remove(at) }
+  }
 }
 
 // Adds each row of a finer table that passes the filters to the group that holds it, or subtracts
@@ -64,6 +88,7 @@ internal fn Totals.add_all(
   sign: Sign,
 ) {
   proved require finer.has_real_groups(hierarchies), covers(finer.grain, @grain)
+  proved require finer.columns.size == @columns.size
   proved require every filter in filters { reaches(finer.grain, filter.level) }
   proved require is_plausible(finer), holds_within(self, 2)
   claim if holds_within(old self, 1) { holds_within(self, 2) } by {
@@ -78,35 +103,61 @@ internal fn Totals.add_all(
   claim never panics
 
   var coarse = List<Id>()
+  var change = Change { entries: 0, tallies: List.filled(@columns.size, nothing) }
   for at in 0..finer.rows.size {
     invariant every other: List<Id>, part: Part {
       @held(other, part)
         == (old self).held(other, part) + signed(
           sign,
           finer.rows.entry_list()[..at]
-            .sum(row => share(row, hierarchies, finer.grain, @grain, filters, other, part)),
+            .sum(row => finer.share(row.key, hierarchies, @grain, filters, other, part)),
         )
     }
 
     group = finer.rows.key_at(at)
-    total = finer.rows.value_at(at)
     if passes(hierarchies, group, finer.grain, filters) {
       lift(hierarchies, group, finer.grain, @grain, edit coarse)
-      proof {
-        scan_is_within(finer, at, hierarchies, @grain, filters, coarse, :sum)
-        scan_is_within(finer, at, hierarchies, @grain, filters, coarse, :entries)
+      finer.read_row(at, sign, edit change)
+      prove every part: Part { fits(@held(coarse, part) + change.get(part), part) } by {
+        scan_is_within(finer, at, hierarchies, @grain, filters, coarse, part)
       }
 
-      @add(coarse, if sign is :plus { total } else { total.negated() })
+      @add(coarse, change)
     }
   }
 }
 
-// Lets one claim cover both numbers of a Total.
-pub type Part = sum | entries
+// Overwrites `change` with what adds a row, or subtracts it. The caller provides it, so that a scan
+// doesn't allocate one for each row.
+fn Totals.read_row(self, at: Size, sign: Sign, edit change: Change) {
+  proved require at < @rows.size, change.tallies.size == @columns.size, is_plausible(self)
+  claim change.tallies.size == @columns.size
+  claim every part: Part {
+    change.get(part) == signed(sign, @held(@rows.key_at(at), part))
+  }
 
-pub spec fn Total.get(self, part: Part) -> Int {
-  if part is :sum { @sum } else { @entries }
+  claim never panics
+
+  change.entries = if sign is :plus { @rows.value_at(at) } else { -@rows.value_at(at) }
+  for measure, column in @columns {
+    change.tallies[measure] = if sign is :plus { column[at] } else { column[at].negated() }
+  }
+}
+
+// Lets one claim cover all the numbers of a row.
+pub type Part = entries | sum(Measure) | count(Measure)
+
+pub spec fn Change.get(self, part: Part) -> Int {
+  match part {
+    :entries => @entries
+    :sum(measure) => (@tallies.get(measure) else nothing).sum
+    :count(measure) => (@tallies.get(measure) else nothing).count
+  }
+}
+
+// A row has room for this number.
+spec fn fits(number: Int, part: Part) -> Bool {
+  if part is :sum(_) { number.abs() < 1 << 127 } else { number.abs() < 1 << 63 }
 }
 
 pub spec fn signed(sign: Sign, number: Int) -> Int {
@@ -118,9 +169,26 @@ pub spec fn Totals.has_real_groups(self, hierarchies: [Hierarchy]) -> Bool {
   every group, _ in @rows { is_key(hierarchies, group, @grain) }
 }
 
+// A group's tally of a measure, which is nothing if there's no such row or no such measure.
+pub spec fn Totals.tally(self, group: [Id], measure: Int) -> Tally {
+  at = @rows.position(group) else return nothing
+  column = @columns.get(measure) else return nothing
+  column.get(at) else nothing
+}
+
 // What the table holds for a group, which is 0 if it has no row.
 pub spec fn Totals.held(self, group: [Id], part: Part) -> Int {
-  if @rows.get(group) is some(total) { total.get(part) } else { 0 }
+  match part {
+    :entries => @rows.get(group) else 0
+    :sum(measure) => @tally(group, measure).sum
+    :count(measure) => @tally(group, measure).count
+  }
+}
+
+// In the table of detailed entries, this is a key's amount of a measure, or none if that's missing.
+pub spec fn Totals.amount(self, key: [Id], measure: Int) -> Int? {
+  tally = @tally(key, measure)
+  if tally.count == 0 { none } else { tally.sum }
 }
 
 // Each group holds what it held before, plus or minus the rows of `finer` that are beneath it.
@@ -132,11 +200,13 @@ pub spec fn Totals.has_gained(
   filters: [Filter],
   sign: Sign,
 ) -> Bool {
-  @grain == before.grain and every group: List<Id>, part: Part {
-    @held(group, part)
-      == before.held(group, part)
-        + signed(sign, finer.beneath(hierarchies, @grain, filters, group, part))
-  }
+  @grain == before.grain
+    and @columns.size == before.columns.size
+    and every group: List<Id>, part: Part {
+      @held(group, part)
+        == before.held(group, part)
+          + signed(sign, finer.beneath(hierarchies, @grain, filters, group, part))
+    }
 }
 
 // Adds up the rows that pass the filters and are beneath a group of the grain `to`.
@@ -148,18 +218,18 @@ pub spec fn Totals.beneath(
   group: [Id],
   part: Part,
 ) -> Int {
-  @rows.entry_list().sum(row => share(row, hierarchies, @grain, to, filters, group, part))
+  @rows.entry_list().sum(row => @share(row.key, hierarchies, to, filters, group, part))
 }
 
-// What one row adds to that sum.
-pub spec fn share(
-  row: MapEntry<List<Id>, Total>,
+// What the row of one key adds to that sum.
+pub spec fn Totals.share(
+  self,
+  key: [Id],
   hierarchies: [Hierarchy],
-  from: [Depth],
   to: [Depth],
   filters: [Filter],
   group: [Id],
   part: Part,
 ) -> Int {
-  if falls_in(row.key, hierarchies, from, to, filters, group) { row.value.get(part) } else { 0 }
+  if falls_in(key, hierarchies, @grain, to, filters, group) { @held(key, part) } else { 0 }
 }

@@ -26,8 +26,8 @@ spec fn SubtotalMap.are_over(
 // The rows are those of the table, in its order, with names in place of numbers.
 spec fn SubtotalMap.spells_rows(self, rows: [Row], totals: Totals, by: [Str]) -> Bool {
   rows.size == totals.rows.size and every at, entry in totals.rows.entry_list() {
-    rows[at].sum == entry.value.sum
-      and rows[at].entries == entry.value.entries
+    rows[at].sum == totals.tally(entry.key, main_measure).sum
+      and rows[at].entries == entry.value
       and @has_labels(entry.key, totals.grain, by, rows[at].labels)
   }
 }
@@ -149,9 +149,10 @@ proof fn rows_answer(
   }
 
   prove every at, row in rows { map.adds_up(row, by, filters) } by {
-    prove row.sum == totals.held(groups[at].key, :sum)
+    prove row.sum == totals.held(groups[at].key, :sum(main_measure))
     prove row.entries == totals.held(groups[at].key, :entries)
-    prove row.sum == details.beneath(hierarchies, totals.grain, numbered, groups[at].key, :sum)
+    prove row.sum
+      == details.beneath(hierarchies, totals.grain, numbered, groups[at].key, :sum(main_measure))
     prove row.entries
       == details.beneath(hierarchies, totals.grain, numbered, groups[at].key, :entries)
     prove row.entries == entries.sum(entry => Int(map.counts_in(entry.key, row, by, filters)))
