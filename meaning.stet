@@ -153,18 +153,66 @@ spec fn SubtotalMap.adds_up(self, row: Row, by: [Str], filters: [Filter]) -> Boo
     })
 }
 
-// The entry that these names spell has this amount, or there's no such entry and it's none.
-spec fn SubtotalMap.has_amount(self, key: [Str], amount: Int?) -> Bool {
+spec fn SubtotalMap.main_name(self) -> Str { @measure_names.names.key_at(main_measure) }
+
+// A key's amount of the measure that has this name, or none if it's missing.
+spec fn SubtotalMap.amount(self, key: [Id], measure: Str) -> Int? {
+  position = @measure_names.names.position(measure) else return none
+  @cube.details.amount(key, position)
+}
+
+// The key that these names spell has this amount of the measure, or has none and that's none.
+spec fn SubtotalMap.has_amount(self, key: [Str], measure: Str, amount: Int?) -> Bool {
   every ids: List<Id> {
-    if @names.spells(ids, key) { amount == @cube.details.amount(ids, main_measure) }
+    if @names.spells(ids, key) { @amount(ids, measure) == amount }
   }
 }
 
-// Every entry but the one that these names spell is as it was.
+spec fn SubtotalMap.has_no_entry(self, key: [Str]) -> Bool {
+  every ids: List<Id> {
+    if @names.spells(ids, key) { not @cube.details.rows.has(ids) }
+  }
+}
+
+spec fn SubtotalMap.can_edit(self, key: [Str], measures: [Str]) -> Bool {
+  @names.knows_key(key) and @measure_names.can_edit(measures)
+}
+
+// Adding this to the key's amount of the measure would leave it in the range of an Int.
+spec fn SubtotalMap.has_room_to_add(self, key: [Str], measure: Str, amount: Int) -> Bool {
+  every ids: List<Id> {
+    if @names.spells(ids, key) {
+      Int.min_value() <= (@amount(ids, measure) else 0) + amount <= Int.max_value()
+    }
+  }
+}
+
+spec fn SubtotalMap.has_added(
+  self,
+  before: SubtotalMap,
+  key: [Str],
+  measure: Str,
+  amount: Int,
+) -> Bool {
+  every ids: List<Id> {
+    if @names.spells(ids, key) {
+      @amount(ids, measure) == (before.amount(ids, measure) else 0) + amount
+    }
+  }
+}
+
+// Every key but the one that these names spell has the amounts that it had.
 spec fn SubtotalMap.differs_only_at(self, before: SubtotalMap, key: [Str]) -> Bool {
-  every ids: List<Id>, measure: Measure {
-    @names.spells(ids, key)
-      or @cube.details.amount(ids, measure) == before.cube.details.amount(ids, measure)
+  every ids: List<Id>, measure: Text {
+    @names.spells(ids, key) or @amount(ids, measure) == before.amount(ids, measure)
+  }
+}
+
+// Every measure but these has the amounts that it had, under every key.
+spec fn SubtotalMap.differs_only_in(self, before: SubtotalMap, measures: [Str]) -> Bool {
+  every ids: List<Id>, measure: Text {
+    (any name in measures { name == measure })
+      or @amount(ids, measure) == before.amount(ids, measure)
   }
 }
 

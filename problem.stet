@@ -12,6 +12,10 @@ pub type Problem =
   | no_level_above(level: Text)
   | wrong_key_size(expected: Int, found: Int)
   | amount_out_of_range
+  | no_measures
+  | repeated_measure(measure: Text)
+  | unknown_measure(measure: Text)
+  | measure_out_of_range(measure: Text)
 
 Problem is Shown {
   fn text(self) -> Text {
@@ -31,6 +35,10 @@ Problem is Shown {
         "a key needs {expected.with_noun("member", "members")}, and this one has {found}"
       }
       :amount_out_of_range => "the entry's amount wouldn't fit in 64 bits"
+      :no_measures => "no measure is named"
+      :repeated_measure(measure) => "the measure '{measure}' is named twice"
+      :unknown_measure(measure) => "there's no measure named '{measure}'"
+      :measure_out_of_range(measure) => "the entry's amount of '{measure}' wouldn't fit in 64 bits"
     }
   }
 }

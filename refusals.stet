@@ -1,5 +1,6 @@
-// The words for claiming which Problem a refused call fails with, besides those in catalog.stet. To
-// "blame" an argument, a Problem has to name something that's wrong with it. Nothing here runs.
+// The words for claiming which Problem a refused call fails with, besides those in catalog.stet and
+// measures.stet. To "blame" an argument, a Problem has to name something that's wrong with it.
+// Nothing here runs.
 
 part of subtotals
 
@@ -33,5 +34,26 @@ spec fn SubtotalMap.blames_parent(self, problem: Problem, dimension: Size, path:
       and member == path[at]
       and parent != path[at - 1]
       and @is_under(level, member, parent)
+  }
+}
+
+// Blames the key if it's unknown, and otherwise the measures that the edit names.
+spec fn SubtotalMap.blames_edit(self, problem: Problem, key: [Str], measures: [Str]) -> Bool {
+  if @names.knows_key(key) {
+    @measure_names.blames(problem, measures)
+  } else {
+    @names.blames_key(problem, key)
+  }
+}
+
+// Blames a measure whose amount would leave the range of an Int.
+spec fn SubtotalMap.blames_range(
+  self,
+  problem: Problem,
+  key: [Str],
+  amounts: [(Str, Int)],
+) -> Bool {
+  problem is :measure_out_of_range(measure) and any (name, amount) in amounts {
+    name == measure and not @has_room_to_add(key, name, amount)
   }
 }

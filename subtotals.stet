@@ -14,6 +14,7 @@ import ./core/grain {
 import ./core/hierarchy { Id, climbs_in_stages, root }
 import ./core/summary { has_occupied_groups, moves_only, summarizes }
 import ./core/totals { Measure, Totals }
+import ./measures { Measures, are_distinct_measures, blames_list, main_measure }
 import ./problem
 
 pub type Answer = answer.Answer
@@ -22,42 +23,53 @@ pub type Problem = problem.Problem
 pub type Row = answer.Row
 pub type StoredTable = answer.StoredTable
 
-const main_measure: Measure = 0
-
 // Passes the entries that are beneath any of these members. With no members, it passes none.
 pub data Filter { level: Text, members: List<Text> }
 
-pub type SubtotalMap { names: Catalog, cube: Cube }
-  // The names and the numbers stay in step: they have the same levels, and as many members on each.
+pub type SubtotalMap { names: Catalog, measure_names: Measures, cube: Cube }
+  // The names and the numbers stay in step: they have the same levels, as many members on each, and
+  // as many measures.
   claim @cube.details.grain.size == @names.dimensions.size
   claim every index, dimension in @names.dimensions {
     @cube.details.grain[index] == dimension.levels.size
   }
   claim every level: Level { @names.member_count(level) == @cube.member_count(level) }
-  claim @cube.measure_count() == 1
+  claim @cube.measure_count() == @measure_names.names.size
 
   // A call that's refused changes nothing, and each of the others changes only its own part.
   claim every pub method {
     if fails { identical(self, old self) }
   }
   claim every pub method { @names.dimensions == old @names.dimensions }
+  claim every pub method { identical(@measure_names, old @measure_names) }
   claim every pub method except [add_members] { identical(@names, old @names) }
   claim every pub method except [add_members, move] {
     identical(@cube.hierarchies, old @cube.hierarchies)
   }
-  claim every pub method except [set, add, remove] { identical(@cube.details, old @cube.details) }
+  claim every pub method except [set, add, remove, set_amounts, add_amounts, clear_amounts] {
+    identical(@cube.details, old @cube.details)
+  }
   claim every pub method except [keep, discard] { @cube.kept() == (old @cube).kept() }
 
   // Of the calls that change the map, only these two scan a table.
   claim every pub method except [keep, move] { Totals.add_all never called }
 
 // Makes an empty map. Other calls name a level without its dimension, so no two levels may have the
-// same name.
-pub fn SubtotalMap.new(dimensions: [Dimension]) -> SubtotalMap fails Problem {
-  claim succeeds == are_valid(dimensions)
-  claim if fails problem { blames_dimensions(problem, dimensions) }
+// same name. The first measure is the main one, which plain amounts and sums belong to.
+pub fn SubtotalMap.new(dimensions: [Dimension], measures: [Str] = ["amount"]) -> SubtotalMap
+    fails Problem {
+  claim succeeds == (are_valid(dimensions) and are_distinct_measures(measures))
+  claim if fails problem {
+    if are_valid(dimensions) {
+      blames_list(problem, measures)
+    } else {
+      blames_dimensions(problem, dimensions)
+    }
+  }
+
   claim if succeeds {
     result.names.dimensions == dimensions
+      and result.measure_names.are(measures)
       and result.entry_count() == 0
       and result.cube.kept().is_empty()
       and every level: Level { result.names.member_count(level) == 0 }
@@ -67,7 +79,18 @@ pub fn SubtotalMap.new(dimensions: [Dimension]) -> SubtotalMap fails Problem {
   claim terminates
 
   names = Catalog.new(dimensions)
-  SubtotalMap { cube: Cube.new(names.level_counts(), 1), names }
+  measure_names = Measures.new(measures)
+  SubtotalMap { cube: Cube.new(names.level_counts(), measures.size), names, measure_names }
+}
+
+// Lists the measures, in the order that they were declared.
+pub fn SubtotalMap.measures(self) -> List<Text> {
+  claim result.size == @measure_names.names.size
+  claim every at, name in result { @measure_names.names.position(name) == at }
+  claim never panics
+  claim terminates
+
+  @measure_names.names.keys()
 }
 
 // Declares each member of a path, such as ["France", "North", "Lille"], that isn't declared yet. A
@@ -125,6 +148,7 @@ fn SubtotalMap.declare(edit self, level: Level, name: Str, parent: Id) -> Id {
   }
 
   claim @names.dimensions == old @names.dimensions
+  claim identical(@measure_names, old @measure_names)
   claim identical(@cube.details, old @cube.details) and @cube.kept() == (old @cube).kept()
   claim result == @names.id_of(level, name)
   claim (old self).has_member(level, name) or @parent_id(level, result) == parent
@@ -233,24 +257,24 @@ pub fn SubtotalMap.entry_count(self) -> Size {
   @cube.entry_count()
 }
 
-// Returns the amount under a key, if it has an entry. A key names a member of each dimension's
+// Returns the main amount under a key, if it has one. A key names a member of each dimension's
 // finest level, in the order that the dimensions were declared, as in ["Lille", "Jan 1"].
 pub fn SubtotalMap.get(self, key: [Str]) -> Int? fails Problem {
   claim succeeds == @names.knows_key(key)
   claim if fails problem { @names.blames_key(problem, key) }
-  claim if succeeds { @has_amount(key, result) }
+  claim if succeeds { @has_amount(key, @main_name(), result) }
   claim never panics
   claim terminates
 
   @cube.get(@ids_of(key), main_measure)
 }
 
-// Stores an amount under a key, in place of any that's there. An amount of 0 is an entry too.
+// Stores the main amount under a key, in place of any that's there. An amount of 0 isn't missing.
 pub fn SubtotalMap.set(edit self, key: [Str], amount: Int) fails Problem {
   claim succeeds == @names.knows_key(key)
   claim if fails problem { @names.blames_key(problem, key) }
   claim if succeeds { @get(key) == amount }
-  claim @differs_only_at(old self, key)
+  claim @differs_only_at(old self, key) and @differs_only_in(old self, [@main_name()])
   claim never panics
   claim terminates
 
@@ -260,7 +284,7 @@ pub fn SubtotalMap.set(edit self, key: [Str], amount: Int) fails Problem {
   @cube.put(ids, amounts)
 }
 
-// Adds to the amount under a key. A key that has no entry gets one.
+// Adds to the main amount under a key, which starts from zero if it's missing.
 pub fn SubtotalMap.add(edit self, key: [Str], amount: Int) fails Problem {
   spec exact = ((old self).get(key) else 0) + amount
   claim succeeds == (@names.knows_key(key) and Int.min_value() <= exact <= Int.max_value())
@@ -273,7 +297,7 @@ pub fn SubtotalMap.add(edit self, key: [Str], amount: Int) fails Problem {
   }
 
   claim if succeeds { @get(key) == exact }
-  claim @differs_only_at(old self, key)
+  claim @differs_only_at(old self, key) and @differs_only_in(old self, [@main_name()])
   claim never panics
   claim terminates
 
@@ -284,11 +308,11 @@ pub fn SubtotalMap.add(edit self, key: [Str], amount: Int) fails Problem {
   @cube.put(ids, amounts)
 }
 
-// Removes a key's entry and returns its amount, or returns none if it had no entry.
+// Removes a key's whole entry. Returns its main amount, or none if that was missing.
 pub fn SubtotalMap.remove(edit self, key: [Str]) -> ignorable Int? fails Problem {
   claim succeeds == @names.knows_key(key)
   claim if fails problem { @names.blames_key(problem, key) }
-  claim if succeeds { result == (old self).get(key) and @get(key) is none }
+  claim if succeeds { result == (old self).get(key) and @has_no_entry(key) }
   claim @differs_only_at(old self, key)
   claim never panics
   claim terminates
@@ -297,6 +321,95 @@ pub fn SubtotalMap.remove(edit self, key: [Str]) -> ignorable Int? fails Problem
   amount = @cube.get(ids, main_measure)
   @cube.put(ids, List<Int?>.filled(@cube.measure_count(), none))
   amount
+}
+
+// Returns a key's amount of each measure, in the order of `measures()`. A missing one is none.
+pub fn SubtotalMap.get_amounts(self, key: [Str]) -> List<Int?> fails Problem {
+  claim succeeds == @names.knows_key(key)
+  claim if fails problem { @names.blames_key(problem, key) }
+  claim if succeeds {
+    result.size == @measure_names.names.size
+      and every at, amount in result { @has_amount(key, @measure_names.names.key_at(at), amount) }
+  }
+
+  claim never panics
+  claim terminates
+
+  @cube.amounts(@ids_of(key))
+}
+
+// Stores amounts such as [("revenue", 120), ("units", 3)] under a key, and leaves its other
+// measures alone.
+pub fn SubtotalMap.set_amounts(edit self, key: [Str], amounts: [(Str, Int)]) fails Problem {
+  spec named = amounts.map(each => each.0)
+  claim succeeds == @can_edit(key, named)
+  claim if fails problem { @blames_edit(problem, key, named) }
+  claim if succeeds {
+    every (name, amount) in amounts { @has_amount(key, name, amount) }
+  }
+
+  claim @differs_only_at(old self, key) and @differs_only_in(old self, named)
+  claim never panics
+  claim terminates
+
+  ids = @ids_of(key)
+  measures = @measure_names.find_all(amounts.map(each => each.0))
+  var entry = @cube.amounts(ids)
+  for at, measure in measures { entry[measure] = amounts[at].1 }
+  @cube.put(ids, entry)
+}
+
+// Adds to some of a key's amounts. One that's missing starts from zero.
+pub fn SubtotalMap.add_amounts(edit self, key: [Str], amounts: [(Str, Int)]) fails Problem {
+  spec named = amounts.map(each => each.0)
+  claim succeeds
+    == (@can_edit(key, named)
+      and every (name, amount) in amounts { (old self).has_room_to_add(key, name, amount) })
+  claim if fails problem {
+    if @can_edit(key, named) {
+      @blames_range(problem, key, amounts)
+    } else {
+      @blames_edit(problem, key, named)
+    }
+  }
+
+  claim if succeeds {
+    every (name, amount) in amounts { @has_added(old self, key, name, amount) }
+  }
+
+  claim @differs_only_at(old self, key) and @differs_only_in(old self, named)
+  claim never panics
+  claim terminates
+
+  ids = @ids_of(key)
+  measures = @measure_names.find_all(amounts.map(each => each.0))
+  var entry = @cube.amounts(ids)
+  for at, measure in measures {
+    (name, amount) = amounts[at]
+    sum = (entry[measure] else 0).checked_add(amount) else fail Problem.measure_out_of_range(name)
+    entry[measure] = sum
+  }
+
+  @cube.put(ids, entry)
+}
+
+// Makes some of a key's amounts missing, if they aren't already. Its entry goes with its last one.
+pub fn SubtotalMap.clear_amounts(edit self, key: [Str], measures: [Str]) fails Problem {
+  claim succeeds == @can_edit(key, measures)
+  claim if fails problem { @blames_edit(problem, key, measures) }
+  claim if succeeds {
+    every name in measures { @has_amount(key, name, none) }
+  }
+
+  claim @differs_only_at(old self, key) and @differs_only_in(old self, measures)
+  claim never panics
+  claim terminates
+
+  ids = @ids_of(key)
+  cleared = @measure_names.find_all(measures)
+  var entry = @cube.amounts(ids)
+  for measure in cleared { entry[measure] = none }
+  @cube.put(ids, entry)
 }
 
 fn SubtotalMap.ids_of(self, key: [Str]) -> List<Id> fails Problem {

@@ -134,8 +134,10 @@ pub fn Cube.put(edit self, key: [Id], amounts: [Int?]) {
 
   proof details_are_plausible(@details)
   row = @details.rows.position(key)
+  has_entry = amounts.any(amount => amount is not none)
+  if row is none and not has_entry { return }
   change = Change {
-    entries: Int(amounts.any(amount => amount is not none)) - Int(row is not none),
+    entries: Int(has_entry) - Int(row is not none),
     tallies: List.filled_by(amounts.size, measure => {
       tally_of(amounts[measure]).plus(@tally_at(row, measure).negated())
     }),

@@ -13,6 +13,10 @@ test "each refusal says what was wrong" {
     (:no_level_above("country"), "there's no level above 'country'"),
     (:wrong_key_size(2, 1), "a key needs 2 members, and this one has 1"),
     (:amount_out_of_range, "the entry's amount wouldn't fit in 64 bits"),
+    (:no_measures, "no measure is named"),
+    (:repeated_measure("cost"), "the measure 'cost' is named twice"),
+    (:unknown_measure("profit"), "there's no measure named 'profit'"),
+    (:measure_out_of_range("cost"), "the entry's amount of 'cost' wouldn't fit in 64 bits"),
   ]
 
   for (problem, message) in problems { expect "{problem}" == message }

@@ -1,4 +1,4 @@
-// The map that the examples share.
+// The maps that the examples share.
 
 import subtotals { Answer, Dimension, SubtotalMap }
 
@@ -28,6 +28,31 @@ pub fn sample_sales() -> SubtotalMap {
   sales.set(["Nice", "Jan 2"], 8)
   sales.set(["Nice", "Feb 1"], 16)
   sales.set(["Ghent", "Jan 1"], 32)
+  sales
+}
+
+// Has revenue, units and cost, some of which are missing, and two subtotals of three rows each.
+pub fn dashboard() -> SubtotalMap {
+  var sales = SubtotalMap.new(
+    [
+      Dimension { name: "place", levels: ["country", "shop"] },
+      Dimension { name: "time", levels: ["month", "day"] },
+    ],
+    measures: ["revenue", "units", "cost"],
+  )
+
+  sales.add_members("place", ["France", "Lille"])
+  sales.add_members("place", ["France", "Paris"])
+  sales.add_members("place", ["Belgium", "Ghent"])
+  sales.add_members("time", ["January", "Jan 4"])
+  sales.add_members("time", ["January", "Jan 5"])
+  sales.add_members("time", ["February", "Feb 1"])
+  sales.keep(["country", "month"])
+  sales.keep(["shop"])
+  sales.set_amounts(["Lille", "Jan 4"], [("revenue", 120), ("units", 3)])
+  sales.set_amounts(["Lille", "Jan 5"], [("revenue", -120), ("units", 1), ("cost", 40)])
+  sales.set_amounts(["Paris", "Feb 1"], [("cost", 25)])
+  sales.set_amounts(["Ghent", "Jan 4"], [("revenue", 70), ("units", 2), ("cost", 0)])
   sales
 }
 
