@@ -132,8 +132,8 @@ spec fn SubtotalMap.counts_in(self, key: [Id], row: Row, by: [Str], filters: [Fi
   @passes(key, filters) and @has_labels(key, @cube.details.grain, by, row.labels)
 }
 
-// Each row has the sum and the number of the entries that count in it, of which there's at least
-// one. Each entry that passes the filters counts in some row.
+// Each row has the number of the entries that count in it, of which there's at least one, and each
+// measure's tally of them. Each entry that passes the filters counts in some row.
 spec fn SubtotalMap.answers(self, rows: [Row], by: [Str], filters: [Filter]) -> Bool {
   (every row in rows { @adds_up(row, by, filters) }) and every key, _ in @cube.details.rows {
     if @passes(key, filters) {
@@ -146,11 +146,29 @@ spec fn SubtotalMap.adds_up(self, row: Row, by: [Str], filters: [Filter]) -> Boo
   entries = @cube.details.rows.entry_list()
   row.entries > 0
     and row.entries == entries.sum(entry => Int(@counts_in(entry.key, row, by, filters)))
-    and row.sum == entries.sum(entry => if @counts_in(entry.key, row, by, filters) {
-      @cube.details.amount(entry.key, main_measure) else 0
-    } else {
-      0
-    })
+    and row.others.size + 1 == @measure_names.names.size
+    and every measure in 0..@measure_names.names.size { @tallies(row, measure, by, filters) }
+}
+
+// The row's tally of a measure adds up and counts that measure's amounts, and looks at no other's.
+spec fn SubtotalMap.tallies(self, row: Row, measure: Int, by: [Str], filters: [Filter]) -> Bool {
+  entries = @cube.details.rows.entry_list()
+  row.tally(measure).sum
+      == entries.sum(entry => @amount_in(row, entry.key, measure, by, filters) else 0)
+    and row.tally(measure).count
+      == entries.sum(entry => Int(@amount_in(row, entry.key, measure, by, filters) is not none))
+}
+
+// An entry's amount of a measure, or none if that's missing or the entry doesn't count in the row.
+spec fn SubtotalMap.amount_in(
+  self,
+  row: Row,
+  key: [Id],
+  measure: Int,
+  by: [Str],
+  filters: [Filter],
+) -> Int? {
+  if @counts_in(key, row, by, filters) { @cube.details.amount(key, measure) } else { none }
 }
 
 spec fn SubtotalMap.main_name(self) -> Str { @measure_names.names.key_at(main_measure) }

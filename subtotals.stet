@@ -22,6 +22,7 @@ pub type Dimension = catalog.Dimension
 pub type Problem = problem.Problem
 pub type Row = answer.Row
 pub type StoredTable = answer.StoredTable
+pub type Tally = totals.Tally
 
 // Passes the entries that are beneath any of these members. With no members, it passes none.
 pub data Filter { level: Text, members: List<Text> }
@@ -481,7 +482,10 @@ pub fn SubtotalMap.tables(self) -> List<StoredTable> {
 // levels `by`. With no levels, they're all in one group.
 pub fn SubtotalMap.query(self, by: [Str], filters: [Filter] = []) -> Answer fails Problem {
   claim succeeds == (@knows_levels(by) and every filter in filters { @knows_filter(filter) })
-  claim if succeeds { @answers(result.rows, by, filters) }
+  claim if succeeds {
+    @answers(result.rows, by, filters) and result.measures == @measures()
+  }
+
   claim if fails problem {
     if @knows_levels(by) {
       any filter in filters { @blames_filter(problem, filter) }
@@ -512,25 +516,38 @@ pub fn SubtotalMap.query(self, by: [Str], filters: [Filter] = []) -> Answer fail
   rows = @rows_of(totals, by.map(name => @names.level(name)))
   proof rows_answer(self, rows, totals, by, filters, numbered)
   proof rows_are_distinct(self, rows, totals, by)
-  Answer.new(rows, @describe(source))
+  Answer.new(rows, @describe(source), @measures())
 }
 
 fn SubtotalMap.rows_of(self, totals: Totals, levels: [Level]) -> List<Row> {
   proved require totals.has_real_groups(@cube.hierarchies), totals.columns.size > 0
   proved require every level in levels { @names.has_level(level) and reaches(totals.grain, level) }
   claim result.size == totals.rows.size and every at, entry in totals.rows.entry_list() {
-    result[at].sum == totals.tally(entry.key, main_measure).sum
-      and result[at].entries == entry.value
+    has_totals(result[at], totals, entry.key)
       and @are_over(result[at].labels, levels, entry.key, totals.grain)
   }
 
   claim never panics
 
-  List.filled_by(totals.rows.size, at => Row {
-    labels: @labels(totals.rows.key_at(at), totals.grain, levels),
-    sum: totals.columns[main_measure][at].sum,
-    entries: totals.rows.value_at(at),
+  List.filled_by(totals.rows.size, at => {
+    row_at(totals, at, @labels(totals.rows.key_at(at), totals.grain, levels))
   })
+}
+
+fn row_at(totals: Totals, at: Size, take labels: List<Text>) -> Row {
+  proved require at < totals.rows.size, totals.columns.size > 0
+  claim result.labels == old labels and has_totals(result, totals, totals.rows.key_at(at))
+  claim never panics
+
+  entries = totals.rows.value_at(at)
+  main = totals.columns[main_measure][at]
+  Row {
+    labels,
+    sum: main.sum,
+    entries,
+    main_count: if main.count == entries { none } else { main.count },
+    others: totals.columns[1..].map(column => column[at]),
+  }
 }
 
 fn SubtotalMap.labels(self, group: [Id], group_grain: Grain, levels: [Level]) -> List<Text> {

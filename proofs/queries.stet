@@ -23,11 +23,19 @@ spec fn SubtotalMap.are_over(
   }
 }
 
+// The row has the numbers that the table holds for a group.
+spec fn has_totals(row: Row, totals: Totals, group: [Id]) -> Bool {
+  row.entries == totals.held(group, :entries)
+    and row.others.size + 1 == totals.columns.size
+    and every measure in 0..totals.columns.size {
+      row.tally(measure) == totals.tally(group, measure)
+    }
+}
+
 // The rows are those of the table, in its order, with names in place of numbers.
 spec fn SubtotalMap.spells_rows(self, rows: [Row], totals: Totals, by: [Str]) -> Bool {
   rows.size == totals.rows.size and every at, entry in totals.rows.entry_list() {
-    rows[at].sum == totals.tally(entry.key, main_measure).sum
-      and rows[at].entries == entry.value
+    has_totals(rows[at], totals, entry.key)
       and @has_labels(entry.key, totals.grain, by, rows[at].labels)
   }
 }
@@ -149,10 +157,6 @@ proof fn rows_answer(
   }
 
   prove every at, row in rows { map.adds_up(row, by, filters) } by {
-    prove row.sum == totals.held(groups[at].key, :sum(main_measure))
-    prove row.entries == totals.held(groups[at].key, :entries)
-    prove row.sum
-      == details.beneath(hierarchies, totals.grain, numbered, groups[at].key, :sum(main_measure))
     prove row.entries
       == details.beneath(hierarchies, totals.grain, numbered, groups[at].key, :entries)
     prove row.entries == entries.sum(entry => Int(map.counts_in(entry.key, row, by, filters)))

@@ -60,3 +60,12 @@ pub fn dashboard() -> SubtotalMap {
 pub fn sums(answer: Answer) -> List<Text> {
   answer.rows.map(row => "{row.labels.join("/")}={row.sum}")
 }
+
+// Writes each row as in "France (3): 0 over 2, 65 over 2", with its entries and each measure's
+// tally.
+pub fn tallies(answer: Answer) -> List<Text> {
+  answer.rows.map(row => {
+    each_measure = row.tallies().map(tally => "{tally.sum} over {tally.count}")
+    "{row.labels.join("/")} ({row.entries}): {each_measure.join(", ")}"
+  })
+}
