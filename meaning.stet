@@ -192,6 +192,10 @@ spec fn SubtotalMap.has_no_entry(self, key: [Str]) -> Bool {
   }
 }
 
+spec fn SubtotalMap.has_no_amounts(self, measure: Str) -> Bool {
+  every ids: List<Id> { @amount(ids, measure) is none }
+}
+
 spec fn SubtotalMap.can_edit(self, key: [Str], measures: [Str]) -> Bool {
   @names.knows_key(key) and @measure_names.can_edit(measures)
 }

@@ -55,6 +55,34 @@ pub fn Measures.find_all(self, names: [Str]) -> List<Measure> {
   found
 }
 
+pub fn Measures.add(edit self, name: Str) {
+  claim succeeds == not (old @names).has(name)
+  claim if fails problem {
+    identical(self, old self) and problem is :measure_in_use(used) and used == name
+  }
+
+  claim if succeeds { @names.keys() == (old @names).keys() + [name] }
+  claim never panics
+
+  if not @names.add(name) { fail Problem.measure_in_use(name) }
+}
+
+// Drops a measure, and returns the number that it had. Each later one moves up a place.
+pub fn Measures.drop(edit self, name: Str) -> Measure {
+  claim succeeds == ((old @names).position(name) is some(at) and at != main_measure)
+  claim if fails problem { identical(self, old self) and @blames_drop(problem, name) }
+  claim if succeeds {
+    result == (old @names).position(name) and @names.keys() == (old @names).keys().without(result)
+  }
+
+  claim never panics
+
+  measure = @find(name)
+  if measure == main_measure { fail Problem.is_main_measure(name) }
+  @names.retain(other => other != name)
+  measure
+}
+
 // These are all the measures, in order.
 pub spec fn Measures.are(self, names: [Str]) -> Bool {
   @names.size == names.size and every at, name in names { @names.position(name) == at }
@@ -88,5 +116,13 @@ pub spec fn Measures.blames(self, problem: Problem, names: [Str]) -> Bool {
     any name in names { name == unknown and not @names.has(name) }
   } else {
     blames_list(problem, names)
+  }
+}
+
+pub spec fn Measures.blames_drop(self, problem: Problem, name: Str) -> Bool {
+  match problem {
+    :unknown_measure(unknown) => unknown == name and not @names.has(name)
+    :is_main_measure(main) => main == name and @names.position(name) == main_measure
+    else => false
   }
 }

@@ -16,6 +16,8 @@ pub type Problem =
   | repeated_measure(measure: Text)
   | unknown_measure(measure: Text)
   | measure_out_of_range(measure: Text)
+  | measure_in_use(measure: Text)
+  | is_main_measure(measure: Text)
 
 Problem is Shown {
   fn text(self) -> Text {
@@ -39,6 +41,8 @@ Problem is Shown {
       :repeated_measure(measure) => "the measure '{measure}' is named twice"
       :unknown_measure(measure) => "there's no measure named '{measure}'"
       :measure_out_of_range(measure) => "the entry's amount of '{measure}' wouldn't fit in 64 bits"
+      :measure_in_use(measure) => "there's already a measure named '{measure}'"
+      :is_main_measure(measure) => "the main measure '{measure}' can't be dropped"
     }
   }
 }

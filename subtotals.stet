@@ -42,14 +42,23 @@ pub type SubtotalMap { names: Catalog, measure_names: Measures, cube: Cube }
     if fails { identical(self, old self) }
   }
   claim every pub method { @names.dimensions == old @names.dimensions }
-  claim every pub method { identical(@measure_names, old @measure_names) }
+  claim every pub method except [add_measure, drop_measure] {
+    identical(@measure_names, old @measure_names)
+  }
   claim every pub method except [add_members] { identical(@names, old @names) }
   claim every pub method except [add_members, move] {
     identical(@cube.hierarchies, old @cube.hierarchies)
   }
-  claim every pub method except [set, add, remove, set_amounts, add_amounts, clear_amounts] {
-    identical(@cube.details, old @cube.details)
-  }
+  claim every pub method except [
+    set,
+    add,
+    remove,
+    set_amounts,
+    add_amounts,
+    clear_amounts,
+    add_measure,
+    drop_measure,
+  ] { identical(@cube.details, old @cube.details) }
   claim every pub method except [keep, discard] { @cube.kept() == (old @cube).kept() }
 
   // Of the calls that change the map, only these two scan a table.
@@ -92,6 +101,35 @@ pub fn SubtotalMap.measures(self) -> List<Text> {
   claim terminates
 
   @measure_names.names.keys()
+}
+
+// Adds a last measure, which has no amounts.
+pub fn SubtotalMap.add_measure(edit self, name: Str) fails Problem {
+  claim succeeds == not (old @measure_names).names.has(name)
+  claim if fails problem { problem is :measure_in_use(used) and used == name }
+  claim if succeeds {
+    @measures() == (old self).measures() + [name] and @has_no_amounts(name)
+  }
+
+  claim @differs_only_in(old self, [])
+  claim never panics
+  claim terminates
+
+  @measure_names.add(name)
+  @cube.add_measure()
+}
+
+// Drops any measure but the main one, with all its amounts. Entries that held nothing else go too.
+pub fn SubtotalMap.drop_measure(edit self, name: Str) fails Problem {
+  spec position = (old @measure_names).names.position(name)
+  claim succeeds == (position is some(at) and at != main_measure)
+  claim if fails problem { @measure_names.blames_drop(problem, name) }
+  claim if succeeds and position is some(at) { @measures() == (old self).measures().without(at) }
+  claim @differs_only_in(old self, [name])
+  claim never panics
+  claim terminates
+
+  @cube.drop_measure(@measure_names.drop(name))
 }
 
 // Declares each member of a path, such as ["France", "North", "Lille"], that isn't declared yet. A

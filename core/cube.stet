@@ -40,7 +40,9 @@ pub type Cube {
   }
 
   claim every pub method { @details.grain == old @details.grain }
-  claim every pub method { @measure_count() == (old self).measure_count() }
+  claim every pub method except [add_measure, drop_measure] {
+    @measure_count() == (old self).measure_count()
+  }
   claim every pub method except [add_member] {
     every level: Level { @member_count(level) == (old self).member_count(level) }
   }
@@ -156,6 +158,58 @@ pub fn Cube.put(edit self, key: [Id], amounts: [Int?]) {
     proof summary_is_plausible(subtotal, old @details, @hierarchies, [])
     subtotal.add(group, change)
   }
+}
+
+// Adds a last measure, which has no amounts.
+pub fn Cube.add_measure(edit self) {
+  claim @measure_count() == (old self).measure_count() + 1
+  claim every key: List<Id>, measure: Measure {
+    @details.amount(key, measure) == (old @details).amount(key, measure)
+  }
+
+  claim identical(@hierarchies, old @hierarchies)
+  claim never panics
+
+  @details.add_column()
+  for edit subtotal in @subtotals { subtotal.add_column() }
+}
+
+// Drops a measure's amounts, and the entries that hold no other. Each later measure moves up a
+// place.
+pub fn Cube.drop_measure(edit self, dropped: Measure) {
+  require dropped < @measure_count()
+  claim @measure_count() == (old self).measure_count() - 1
+  claim every key: List<Id>, measure: Measure {
+    @details.amount(key, measure) == (old @details).amount(key, measure + Int(measure >= dropped))
+  }
+
+  claim identical(@hierarchies, old @hierarchies)
+  claim never panics
+
+  missing = List<Int?>.filled(@measure_count(), none)
+  for key in @keys_with_only(dropped) { @put(key, missing) }
+  @details.drop_column(dropped)
+  for edit subtotal in @subtotals { subtotal.drop_column(dropped) }
+}
+
+// Lists the keys of the entries that hold no measure but this one.
+fn Cube.keys_with_only(self, measure: Measure) -> List<List<Id>> {
+  claim every key: List<Id> {
+    result.has(key) == (@details.rows.has(key) and not @holds_another(key, measure))
+  }
+
+  claim never panics
+
+  var keys = List<List<Id>>()
+  for at in 0..@details.rows.size {
+    if not any other in 0..@measure_count() {
+      other != measure and @tally_at(at, other).count > 0
+    } {
+      keys.push(@details.rows.key_at(at))
+    }
+  }
+
+  keys
 }
 
 // Returns the coarsest grain that tells apart the members of each of these levels.
@@ -406,6 +460,10 @@ fn shift(
   for edit subtotal in subtotals {
     if is_above(subtotal.grain, level) { subtotal.add_all(hierarchies, moved, [], sign) }
   }
+}
+
+spec fn Cube.holds_another(self, key: [Id], measure: Measure) -> Bool {
+  any other in 0..@measure_count() { other != measure and @details.amount(key, other) is not none }
 }
 
 // The root isn't counted, since it's on no level.

@@ -144,6 +144,27 @@ fn Totals.read_row(self, at: Size, sign: Sign, edit change: Change) {
   }
 }
 
+// Adds a measure that no entry holds.
+internal fn Totals.add_column(edit self) {
+  claim @grain == old @grain and identical(@rows, old @rows)
+  claim @columns.size == old @columns.size + 1
+  claim every group: List<Id>, measure: Measure {
+    @tally(group, measure) == (old self).tally(group, measure)
+  }
+
+  claim never panics
+
+  @columns.push(List.filled(@rows.size, nothing))
+}
+
+internal fn Totals.drop_column(edit self, dropped: Measure) {
+  proved require dropped < @columns.size, every _, entries in @rows { entries > 0 }
+  claim @has_dropped(old self, dropped)
+  claim never panics
+
+  @columns.remove(dropped)
+}
+
 // Lets one claim cover all the numbers of a row.
 pub type Part = entries | sum(Measure) | count(Measure)
 
@@ -206,6 +227,16 @@ pub spec fn Totals.has_gained(
       @held(group, part)
         == before.held(group, part)
           + signed(sign, finer.beneath(hierarchies, @grain, filters, group, part))
+    }
+}
+
+// The table is as it was, but for one measure's column.
+pub spec fn Totals.has_dropped(self, before: Totals, dropped: Measure) -> Bool {
+  @grain == before.grain
+    and identical(@rows, before.rows)
+    and @columns.size == before.columns.size - 1
+    and every group: List<Id>, measure: Measure {
+      @tally(group, measure) == before.tally(group, measure + Int(measure >= dropped))
     }
 }
 

@@ -17,6 +17,8 @@ test "each refusal says what was wrong" {
     (:repeated_measure("cost"), "the measure 'cost' is named twice"),
     (:unknown_measure("profit"), "there's no measure named 'profit'"),
     (:measure_out_of_range("cost"), "the entry's amount of 'cost' wouldn't fit in 64 bits"),
+    (:measure_in_use("units"), "there's already a measure named 'units'"),
+    (:is_main_measure("revenue"), "the main measure 'revenue' can't be dropped"),
   ]
 
   for (problem, message) in problems { expect "{problem}" == message }
