@@ -1,13 +1,17 @@
 // A model of the map, written from the spec's words. It keeps no totals: it works each answer out
 // from a list of the entries.
 
-import subtotals { Dimension, Filter, Problem, Row, StoredTable }
+import subtotals { Dimension, Filter, Problem, StoredTable, Tally }
 
-pub data Entry { key: List<Text>, amount: Int }
+pub data Entry { key: List<Text>, amounts: Map<Text, Int> }
+
+// What a row of an answer has to say.
+pub data Group { labels: List<Text>, entries: Int, tallies: List<Tally> }
 
 // Has the calls of a SubtotalMap, and refuses what a map should, with the same Problem.
 pub data Model {
   dimensions: List<Dimension>,
+  measures: List<Text> = ["amount"],
   // The keys of these two are a level and a member.
   members: Set<(Text, Text)> = Set(),
   parents: Map<(Text, Text), Text> = Map(),
@@ -80,25 +84,80 @@ pub fn Model.move(edit self, level: Text, member: Text, to: Text) fails Problem 
   @parents[(level, member)] = to
 }
 
-pub fn Model.get(self, key: List<Text>) -> Int? fails Problem {
+fn Model.held(self, key: List<Text>) -> Map<Text, Int> fails Problem {
   if key.size != @dimensions.size { fail :wrong_key_size(@dimensions.size, key.size) }
   for at, level in @detailed() { @check_member(level, key[at]) }
-  @entries.first_where(entry => entry.key == key)?.amount
+  @entries.first_where(entry => entry.key == key)?.amounts else Map()
 }
+
+fn Model.store(edit self, key: List<Text>, amounts: Map<Text, Int>) {
+  @entries.retain(entry => entry.key != key)
+  if not amounts.is_empty() { @entries.push(Entry { key, amounts }) }
+}
+
+fn Model.check_measures(self, measures: [Text]) fails Problem {
+  if measures.is_empty() { fail :no_measures }
+  for at, measure in measures {
+    if not @measures.has(measure) { fail :unknown_measure(measure) }
+    if measures[..at].has(measure) { fail :repeated_measure(measure) }
+  }
+}
+
+pub fn Model.get_amounts(self, key: List<Text>) -> List<Int?> fails Problem {
+  held = @held(key)
+  @measures.map(measure => held.get(measure))
+}
+
+pub fn Model.set_amounts(edit self, key: List<Text>, amounts: [(Text, Int)]) fails Problem {
+  var held = @held(key)
+  @check_measures(amounts.map(((measure, _)) => measure))
+  for (measure, amount) in amounts { held[measure] = amount }
+  @store(key, held)
+}
+
+pub fn Model.add_amounts(edit self, key: List<Text>, amounts: [(Text, Int)]) fails Problem {
+  var held = @held(key)
+  @check_measures(amounts.map(((measure, _)) => measure))
+  for (measure, amount) in amounts {
+    sum = i128(held.get(measure) else 0) + amount
+    held[measure] = Int.of(sum) else fail :measure_out_of_range(measure)
+  }
+
+  @store(key, held)
+}
+
+pub fn Model.clear_amounts(edit self, key: List<Text>, measures: [Text]) fails Problem {
+  held = @held(key)
+  @check_measures(measures)
+  @store(key, held.filter((measure, _) => not measures.has(measure)))
+}
+
+pub fn Model.get(self, key: List<Text>) -> Int? fails Problem { @get_amounts(key)[0] }
 
 pub fn Model.remove(edit self, key: List<Text>) -> Int? fails Problem {
   amount = @get(key)
-  @entries.retain(entry => entry.key != key)
+  @store(key, Map())
   amount
 }
 
 pub fn Model.set(edit self, key: List<Text>, amount: Int) fails Problem {
-  _ = @remove(key)
-  @entries.push(Entry { key, amount })
+  @set_amounts(key, [(@measures[0], amount)])
 }
 
 pub fn Model.add(edit self, key: List<Text>, amount: Int) fails Problem {
   @set(key, Int.of(i128(@get(key) else 0) + amount) else fail :amount_out_of_range)
+}
+
+pub fn Model.add_measure(edit self, measure: Text) fails Problem {
+  if @measures.has(measure) { fail :measure_in_use(measure) }
+  @measures.push(measure)
+}
+
+pub fn Model.drop_measure(edit self, measure: Text) fails Problem {
+  at = @measures.find(measure) else fail :unknown_measure(measure)
+  if at == 0 { fail :is_main_measure(measure) }
+  for entry in copy @entries { @clear_amounts(entry.key, [measure]) }
+  @measures.remove(at)
 }
 
 // The finest of these levels in each dimension, which is what identifies a table.
@@ -126,7 +185,7 @@ fn Model.member_over(self, entry: Entry, level: Text) -> Text fails Problem {
   @path_to(@detailed()[dimension], entry.key[dimension])[@levels_down_to(level).size - 1]
 }
 
-pub fn Model.rows(self, by: [Text], filters: [Filter]) -> List<Row> fails Problem {
+pub fn Model.rows(self, by: [Text], filters: [Filter]) -> List<Group> fails Problem {
   for level in by { _ = @dimension_of(level) }
   for filter in filters {
     _ = @dimension_of(filter.level)
@@ -137,14 +196,20 @@ pub fn Model.rows(self, by: [Text], filters: [Filter]) -> List<Row> fails Proble
     filters.all(filter => filter.members.has(@member_over(entry, filter.level)))
   })
 
-  var rows = List<Row>()
+  var rows = List<Group>()
   for labels, entries in passing.group_by(entry => by.map(level => @member_over(entry, level))) {
-    var sum: i128 = 0
-    for entry in entries { sum += entry.amount }
-    rows.push(Row { labels, sum, entries: entries.size })
+    tallies = @measures.map(measure => tally_of(entries, measure))
+    rows.push(Group { labels, entries: entries.size, tallies })
   }
 
   rows.sorted_by(row => row.labels)
+}
+
+fn tally_of(entries: [Entry], measure: Text) -> Tally {
+  amounts = entries.filter_map(entry => entry.amounts.get(measure))
+  var sum: i128 = 0
+  for amount in amounts { sum += amount }
+  Tally { sum, count: amounts.size }
 }
 
 pub fn Model.tables(self) -> List<StoredTable> fails Problem {

@@ -1,8 +1,8 @@
 // Runs generated steps on maps of many shapes, and compares each with the model.
 
 import random
-import subtotals { Dimension, Filter, Problem, StoredTable, SubtotalMap }
-import ./model { Model }
+import subtotals { Dimension, Filter, Problem, Row, StoredTable, SubtotalMap }
+import ./model { Group, Model }
 import ./names { look_alikes }
 
 // The number of levels in each dimension.
@@ -43,12 +43,19 @@ type Step =
   | discard(List<Pick>)
   | discard_kept(Pick)
   | query(List<Pick>, List<Condition>)
+  | set_amounts(Names, List<(Pick, Amount)>)
+  | add_amounts(Names, List<(Pick, Amount)>)
+  | clear_amounts(Names, List<Pick>)
+  | clear_entry(entry: Pick, measures: List<Pick>)
+  | add_measure(Pick)
+  | drop_measure(Pick)
 
-// The names of its members, dimensions and levels are the first few `words`.
+// The names of its members, dimensions, levels and measures are the first few `words`.
 type Pair { map: SubtotalMap, model: Model, words: List<Text> }
 
-// Has the members a and b on every level, and leaves c for a step to declare.
-fn Pair.new(shape: Shape, first_word: Int) -> Pair {
+// Has the members a and b on every level, and leaves c for a step to declare. With no count of
+// measures, the map is made without a list of them.
+fn Pair.new(shape: Shape, first_word: Int, measure_count: Size = 0) -> Pair {
   words = List.filled_by(look_alikes.size, at => look_alikes[(first_word + at) % look_alikes.size])
   dimensions = List.filled_by(shape.size, at => Dimension {
     name: words[at],
@@ -56,6 +63,11 @@ fn Pair.new(shape: Shape, first_word: Int) -> Pair {
   })
 
   var pair = Pair { map: SubtotalMap.new(dimensions), model: Model { dimensions }, words }
+  if measure_count > 0 {
+    pair.map = SubtotalMap.new(dimensions, borrowed(words[..measure_count]))
+    pair.model.measures = copy words[..measure_count]
+  }
+
   for dimension in dimensions {
     for name in [Name.a, :b] {
       pair.declare(dimension.name, pair.spelled(List.filled(dimension.levels.size, name)))
@@ -81,6 +93,18 @@ fn Pair.level(self, pick: Pick) -> Text { @choose(@model.levels(), pick) }
 
 fn Pair.levels(self, picks: [Pick]) -> List<Text> { picks.map(pick => @level(pick)) }
 
+fn Pair.measure(self, pick: Pick) -> Text { @choose(@model.measures, pick) }
+
+fn Pair.measures(self, picks: [Pick]) -> List<Text> { picks.map(pick => @measure(pick)) }
+
+fn Pair.amounts(self, picks: [(Pick, Amount)]) -> List<(Text, Int)> {
+  picks.map(((pick, amount)) => (@measure(pick), amount.value))
+}
+
+fn borrowed_amounts(amounts: [(Text, Int)]) -> List<(Str, Int)> {
+  amounts.map(each => (each.0[..], each.1))
+}
+
 fn borrowed(names: [Text]) -> List<Str> { names.map(name => name[..]) }
 
 type Outcome<T: Owned> = returned(T) | refused(Problem)
@@ -102,7 +126,31 @@ fn Pair.add(edit self, key: List<Text>, amount: Int) {
   expect outcome(() => @map.add(borrowed(key), amount)) == outcome(() => @model.add(key, amount))
 }
 
+fn Pair.set_amounts(edit self, key: List<Text>, amounts: [(Text, Int)]) {
+  expect outcome(() => @map.set_amounts(borrowed(key), borrowed_amounts(amounts)))
+    == outcome(() => @model.set_amounts(key, amounts))
+}
+
+fn Pair.add_amounts(edit self, key: List<Text>, amounts: [(Text, Int)]) {
+  expect outcome(() => @map.add_amounts(borrowed(key), borrowed_amounts(amounts)))
+    == outcome(() => @model.add_amounts(key, amounts))
+}
+
+fn Pair.clear_amounts(edit self, key: List<Text>, measures: [Text]) {
+  expect outcome(() => @map.clear_amounts(borrowed(key), borrowed(measures)))
+    == outcome(() => @model.clear_amounts(key, measures))
+}
+
+fn Pair.add_measure(edit self, name: Text) {
+  expect outcome(() => @map.add_measure(name)) == outcome(() => @model.add_measure(name))
+}
+
+fn Pair.drop_measure(edit self, name: Text) {
+  expect outcome(() => @map.drop_measure(name)) == outcome(() => @model.drop_measure(name))
+}
+
 fn Pair.remove(edit self, key: List<Text>) {
+  expect outcome(() => @map.get_amounts(borrowed(key))) == outcome(() => @model.get_amounts(key))
   expect outcome(() => @map.get(borrowed(key))) == outcome(() => @model.get(key))
   expect outcome(() => @map.remove(borrowed(key))) == outcome(() => @model.remove(key))
 }
@@ -131,8 +179,23 @@ fn Pair.query(self, tables: [StoredTable], by: [Text], filters: [Filter]) {
   }
 
   answer = @map.query(borrowed(by), filters)
-  expect answer.rows == rows and answer.source == @model.source(tables, by, filters)
-  expect rows.all(row => answer.sum_of(borrowed(row.labels)) == row.sum)
+  expect answer.source == @model.source(tables, by, filters) and answer.measures == @model.measures
+  expect answer.rows.map(row => Group {
+    labels: row.labels,
+    entries: row.entries,
+    tallies: row.tallies(),
+  }) == rows
+
+  for at, row in rows {
+    labels = borrowed(row.labels)
+    sum = row.tallies[0].sum
+    expect answer.rows[at].sum == sum and answer.sum_of(labels) == sum
+    expect @model.measures.map(measure => answer.tally_of(labels, measure) else panic("no row"))
+      == row.tallies
+    if @model.measures.size == 1 {
+      expect answer.rows[at] == Row { labels: row.labels, sum, entries: row.entries }
+    }
+  }
 }
 
 fn Pair.run(edit self, step: Step) {
@@ -158,6 +221,9 @@ fn Pair.run(edit self, step: Step) {
       key = @spelled(names[..Int(size) % (names.size + 1)])
       @set(key, 1)
       @add(key, 1)
+      @set_amounts(key, @amounts([(size, :one)]))
+      @add_amounts(key, [])
+      @clear_amounts(key, [@measure(size)])
       @remove(key)
     }
     :move(level, member, to) => @move(@level(level), @spell(member), @spell(to))
@@ -171,6 +237,15 @@ fn Pair.run(edit self, step: Step) {
       @levels(by),
       conditions.map(each => Filter { level: @level(each.level), members: @spelled(each.members) }),
     )
+    :set_amounts(key, amounts) => @set_amounts(@key(key), @amounts(amounts))
+    :add_amounts(key, amounts) => @add_amounts(@key(key), @amounts(amounts))
+    :clear_amounts(key, measures) => @clear_amounts(@key(key), @measures(measures))
+    :clear_entry(pick, measures) => if not @model.entries.is_empty() {
+      @clear_amounts(@model.entries[Int(pick) % @model.entries.size].key, @measures(measures))
+    }
+    // With few names, a new measure often has the name of one that was dropped.
+    :add_measure(pick) => @add_measure(@words[Int(pick) % 5])
+    :drop_measure(pick) => @drop_measure(@measure(pick))
   }
 }
 
@@ -180,13 +255,24 @@ fn Pair.compare(self) {
   expect @map.tables() == tables
   for stored in tables { @query(tables, stored.levels, []) }
   expect @map.entry_count() == @model.entries.size
-  for entry in @model.entries { expect @map.get(borrowed(entry.key)) == entry.amount }
+  expect @map.measures() == @model.measures
+  for entry in @model.entries {
+    amounts = @model.measures.map(measure => entry.amounts.get(measure))
+    expect @map.get_amounts(borrowed(entry.key)) == amounts
+    expect @map.get(borrowed(entry.key)) == amounts[0]
+  }
+
   for level in @model.levels() { expect @map.members(level) == @model.members_of(level) }
   for (level, member), parent in @model.parents { expect @map.parent(level, member) == parent }
 }
 
-test "any map agrees with the model after every step" (shape: Shape, word: u8, steps: List<Step>) {
-  var pair = Pair.new(shape, word)
+test "any map agrees with the model after every step" (
+  shape: Shape,
+  word: u8,
+  measure_count: u8,
+  steps: List<Step>,
+) {
+  var pair = Pair.new(shape, word, measure_count % 5)
   for step in steps {
     pair.run(step)
     pair.compare()
@@ -218,9 +304,42 @@ test "so does a map with any of the names that look alike" {
   run_busily(Pair.new([3, 2], first_word), seed: first_word, step_count: 100)
 }
 
-fn random_step(edit rng: random.Rng) -> Step {
+test "so does a map whose measures are edited, added and dropped" {
+  shapes: List<Shape> = [[], [2], [2, 2], [3, 2], [3, 2, 1]]
+  seed = each(0..shapes.size)
+  var pair = Pair.new(shapes[seed], first_word: 7 * seed, measure_count: seed)
+  var rng = random.new(u64(seed))
+  for _ in 0..600 {
+    pair.run(if rng.below(2) == 0 { random_step(edit rng) } else { random_measure_step(edit rng) })
+    pair.compare()
+  }
+}
+
+fn random_names(edit rng: random.Rng) -> Names {
   var names: Names = [:a; 7]
   for edit name in names { name = one_of(edit rng, Name.all) }
+  names
+}
+
+fn random_measure_step(edit rng: random.Rng) -> Step {
+  names = random_names(edit rng)
+  pick = Pick(rng.below(256))
+
+  // Picks that are in a row name different measures, if the map has that many.
+  picks = List.filled_by(one_of(edit rng, [0, 1, 1, 1, 1, 2, 2, 3]), at => pick -% Pick(at))
+  amounts = picks.map(measure => (measure, one_of(edit rng, Amount.all)))
+  match rng.below(16) {
+    0..=4 => :set_amounts(names, amounts)
+    5..=9 => :add_amounts(names, amounts)
+    10 => :clear_amounts(names, picks)
+    11..=12 => :clear_entry(Pick(rng.below(256)), picks)
+    13..=14 => :add_measure(pick)
+    else => :drop_measure(pick)
+  }
+}
+
+fn random_step(edit rng: random.Rng) -> Step {
+  names = random_names(edit rng)
   pick = Pick(rng.below(256))
   picks = List.filled_by(rng.below(4), _ => Pick(rng.below(256)))
   match rng.below(24) {

@@ -1,7 +1,8 @@
 // Answers that have several measures.
 
+import random
 import subtotals { Filter, Row, Tally }
-import ./shops { dashboard, sample_sales, tallies }
+import ./shops { dashboard, empty_sales, sample_sales, tallies }
 
 test "a row has each measure's sum, and how many of its entries hold that measure" {
   sales = dashboard()
@@ -56,4 +57,46 @@ test "each measure's sum is exact even if it's too large for an Int" {
 
   expect tallies(sales.query(["shop"]))[1]
     == "Lille (2): 0 over 2, 18446744073709551614 over 2, -18446744073709551616 over 2"
+}
+
+test "each measure has the tallies of a map that holds it alone" {
+  var rng = random.new(u64(each(0..4)))
+  measures: List<Str> = ["amount", "units", "cost"]
+  var alone = List.filled(measures.size, empty_sales())
+  var sales = empty_sales()
+  for measure in measures[1..] { sales.add_measure(measure) }
+  sales.keep(["country", "month"])
+
+  shops = sales.members("shop")
+  days = sales.members("day")
+  regions = sales.members("region")
+  for _ in 0..300 {
+    key: List<Str> = [shops[rng.below(shops.size)], days[rng.below(days.size)]]
+    at = rng.below(measures.size)
+    amount = rng.below(5) - 2
+    match rng.below(4) {
+      0 => {
+        sales.clear_amounts(key, [measures[at]])
+        alone[at].remove(key)
+      }
+      1 => {
+        region = regions[rng.below(regions.size)]
+        sales.move("shop", key[0], to: region)
+        for edit map in alone { map.move("shop", key[0], to: region) }
+      }
+      else => {
+        sales.add_amounts(key, [(measures[at], amount)])
+        alone[at].add(key, amount)
+      }
+    }
+
+    rows = sales.query(["country"]).rows
+    for measure, map in alone {
+      held = rows
+        .map(row => (row.labels, row.tallies()[measure]))
+        .filter(((_, tally)) => tally != Tally { sum: 0, count: 0 })
+      expect held == map.query(["country"]).rows
+        .map(row => (row.labels, Tally { sum: row.sum, count: row.entries }))
+    }
+  }
 }
