@@ -17,7 +17,10 @@ pub fn Measures.new(names: [Str]) -> Measures {
 
   if names.is_empty() { fail Problem.no_measures }
   var declared = Set<Text>()
-  for name in names {
+  for at, name in names {
+    invariant declared.size == at
+      and every earlier in 0..at { declared.key_at(earlier) == names[earlier] }
+
     if not declared.add(name) { fail Problem.repeated_measure(name) }
   }
 
@@ -45,7 +48,15 @@ pub fn Measures.find_all(self, names: [Str]) -> List<Measure> {
 
   if names.is_empty() { fail Problem.no_measures }
   var found = List<Measure>(), is_named = List.filled(@names.size, false)
-  for name in names {
+  for at, name in names {
+    invariant found.size == at
+      and every earlier in 0..at { found[earlier] == @names.position(names[earlier]) }
+    invariant is_named.size == @names.size
+      and every each, is_found in is_named { is_found == found.has(each) }
+    invariant every later in 0..at {
+      every earlier in 0..later { names[earlier] != names[later] }
+    }
+
     measure = @find(name)
     if is_named[measure] { fail Problem.repeated_measure(name) }
     is_named[measure] = true
@@ -79,7 +90,12 @@ pub fn Measures.drop(edit self, name: Str) -> Measure {
 
   measure = @find(name)
   if measure == main_measure { fail Problem.is_main_measure(name) }
+  spec before = @names.keys()
   @names.retain(other => other != name)
+  prove @names.keys() == before.filter(other => other != name)
+  prove before == before[..measure] + [before[measure]] + before[measure + 1..]
+  prove before[..measure].filter(other => other != name) == before[..measure]
+  prove before[measure + 1..].filter(other => other != name) == before[measure + 1..]
   measure
 }
 

@@ -61,7 +61,7 @@ pub type SubtotalMap { names: Catalog, measure_names: Measures, cube: Cube }
   ] { identical(@cube.details, old @cube.details) }
   claim every pub method except [keep, discard] { @cube.kept() == (old @cube).kept() }
 
-  // Of the calls that change the map, only these two scan a table.
+  // Of the calls that change the map, only these two scan a table to add it up.
   claim every pub method except [keep, move] { Totals.add_all never called }
 
 // Makes an empty map. Other calls name a level without its dimension, so no two levels may have the
@@ -394,7 +394,13 @@ pub fn SubtotalMap.set_amounts(edit self, key: [Str], amounts: [(Str, Int)]) fai
   ids = @ids_of(key)
   measures = @measure_names.find_all(amounts.map(each => each.0))
   var entry = @cube.amounts(ids)
-  for at, measure in measures { entry[measure] = amounts[at].1 }
+  for at, measure in measures {
+    invariant @agrees_except(ids, entry, measures[..at])
+    invariant every done in 0..at { entry[measures[done]] == amounts[done].1 }
+
+    entry[measure] = amounts[at].1
+  }
+
   @cube.put(ids, entry)
 }
 
@@ -424,7 +430,13 @@ pub fn SubtotalMap.add_amounts(edit self, key: [Str], amounts: [(Str, Int)]) fai
   measures = @measure_names.find_all(amounts.map(each => each.0))
   var entry = @cube.amounts(ids)
   for at, measure in measures {
+    invariant @agrees_except(ids, entry, measures[..at])
+    invariant every done in 0..at {
+      entry[measures[done]] == (@amount(ids, amounts[done].0) else 0) + amounts[done].1
+    }
+
     (name, amount) = amounts[at]
+    prove entry[measure] == @amount(ids, name)
     sum = (entry[measure] else 0).checked_add(amount) else fail Problem.measure_out_of_range(name)
     entry[measure] = sum
   }
@@ -447,7 +459,13 @@ pub fn SubtotalMap.clear_amounts(edit self, key: [Str], measures: [Str]) fails P
   ids = @ids_of(key)
   cleared = @measure_names.find_all(measures)
   var entry = @cube.amounts(ids)
-  for measure in cleared { entry[measure] = none }
+  for at, measure in cleared {
+    invariant @agrees_except(ids, entry, cleared[..at])
+    invariant every done in 0..at { entry[cleared[done]] is none }
+
+    entry[measure] = none
+  }
+
   @cube.put(ids, entry)
 }
 

@@ -1,15 +1,18 @@
 // All that a map holds, apart from its names.
 
-import ./bounds { details_are_plausible, holds_within, is_plausible, summary_is_plausible }
+import ./bounds {
+  details_are_plausible, holds_within, is_plausible, is_within, summary_is_plausible,
+}
 import ./grain {
   Filter, Grain, Level, covers, has_level, is_above, is_key, lift, member_at, reaches, refine,
   refine_to, suffices,
 }
 import ./hierarchy { Hierarchy, Id }
 import ./summary {
-  adding_keeps_sums, can_answer, groups_are_real, has_no_more_rows, has_occupied_groups,
-  has_single_amounts, has_single_entries, moves_only, moving_keeps_sums, rolls_up,
-  rows_follow_entries, shifting_keeps_sums, summarizes,
+  adding_keeps_sums, can_answer, dropping_keeps_sums, entries_stay_single, entry_part,
+  groups_are_real, has_no_empty_entries, has_no_more_rows, has_occupied_groups, has_single_amounts,
+  has_single_entries, moves_only, moving_keeps_sums, rolls_up, rows_follow_entries,
+  shifting_keeps_sums, summarizes, widening_keeps_sums,
 }
 import ./totals { Change, Measure, Part, Sign, Tally, Totals, nothing }
 
@@ -26,9 +29,7 @@ pub type Cube {
   claim has_single_amounts(@details)
 
   // An entry goes when its last amount does.
-  claim every key, _ in @details.rows {
-    any measure in 0..@measure_count() { @details.amount(key, measure) is not none }
-  }
+  claim has_no_empty_entries(@details)
 
   // For every measure, every subtotal equals the sum of the detailed entries beneath it.
   claim every subtotal in @subtotals { summarizes(subtotal, @details, @hierarchies, []) }
@@ -118,10 +119,6 @@ fn amount_in(tally: Tally) -> Int? {
   if tally.count == 0 { none } else { Int(tally.sum) }
 }
 
-fn tally_of(amount: Int?) -> Tally {
-  if amount is some(sum) { Tally { sum, count: 1 } } else { nothing }
-}
-
 // Stores an amount of each measure under a key, or removes the key's entry if they're all missing.
 // allow(slow-guard): Its `require` only loops over the dimensions.
 pub fn Cube.put(edit self, key: [Id], amounts: [Int?]) {
@@ -135,17 +132,9 @@ pub fn Cube.put(edit self, key: [Id], amounts: [Int?]) {
   claim never panics
 
   proof details_are_plausible(@details)
-  row = @details.rows.position(key)
-  has_entry = amounts.any(amount => amount is not none)
-  if row is none and not has_entry { return }
-  change = Change {
-    entries: Int(has_entry) - Int(row is not none),
-    tallies: List.filled_by(amounts.size, measure => {
-      tally_of(amounts[measure]).plus(@tally_at(row, measure).negated())
-    }),
-  }
-
+  change = @change_to(key, amounts) else return
   @details.add(key, change)
+  proof entries_stay_single(old @details, @details, key, amounts)
   var group = List<Id>()
   for index, edit subtotal in @subtotals {
     invariant @subtotals.size == old @subtotals.size
@@ -160,6 +149,37 @@ pub fn Cube.put(edit self, key: [Id], amounts: [Int?]) {
   }
 }
 
+// Returns what to add to a key's entry to leave it with these amounts, or none if it has no entry
+// and needs none.
+fn Cube.change_to(self, key: [Id], amounts: [Int?]) -> Change? {
+  proved require amounts.size == @measure_count()
+  claim if result is some(change) {
+    change.tallies.size == amounts.size and every part: Part {
+      @details.held(key, part) + change.get(part) == entry_part(amounts, part)
+        and is_within(change.get(part), part, 2)
+    }
+  } else {
+    not @details.rows.has(key) and every amount in amounts { amount is none }
+  }
+
+  claim never panics
+
+  row = @details.rows.position(key)
+  needs_entry = amounts.any(amount => amount is not none)
+  if row is none and not needs_entry { return none }
+  prove every measure in 0..amounts.size { @tally_at(row, measure) == @details.tally(key, measure) }
+  Change {
+    entries: Int(needs_entry) - Int(row is not none),
+    tallies: List.filled_by(amounts.size, measure => {
+      tally_of(amounts[measure]).plus(@tally_at(row, measure).negated())
+    }),
+  }
+}
+
+fn tally_of(amount: Int?) -> Tally {
+  if amount is some(sum) { Tally { sum, count: 1 } } else { nothing }
+}
+
 // Adds a last measure, which has no amounts.
 pub fn Cube.add_measure(edit self) {
   claim @measure_count() == (old self).measure_count() + 1
@@ -171,7 +191,17 @@ pub fn Cube.add_measure(edit self) {
   claim never panics
 
   @details.add_column()
-  for edit subtotal in @subtotals { subtotal.add_column() }
+  for index, edit subtotal in @subtotals {
+    invariant @subtotals.size == old @subtotals.size
+    invariant every at in 0..index { @subtotals[at].has_widened((old @subtotals)[at]) }
+    invariant every at in index..@subtotals.size { identical(@subtotals[at], (old @subtotals)[at]) }
+
+    subtotal.add_column()
+  }
+
+  prove every at, subtotal in @subtotals { summarizes(subtotal, @details, @hierarchies, []) } by {
+    widening_keeps_sums((old @subtotals)[at], subtotal, old @details, @details, @hierarchies)
+  }
 }
 
 // Drops a measure's amounts, and the entries that hold no other. Each later measure moves up a
@@ -186,10 +216,69 @@ pub fn Cube.drop_measure(edit self, dropped: Measure) {
   claim identical(@hierarchies, old @hierarchies)
   claim never panics
 
-  missing = List<Int?>.filled(@measure_count(), none)
-  for key in @keys_with_only(dropped) { @put(key, missing) }
+  @remove_entries_with_only(dropped)
+  spec between = self
+  prove every subtotal in @subtotals {
+    every _, entries in subtotal.rows { entries > 0 }
+  } by {
+    rows_follow_entries(subtotal, @details, @hierarchies, [])
+  }
+
   @details.drop_column(dropped)
-  for edit subtotal in @subtotals { subtotal.drop_column(dropped) }
+  for index, edit subtotal in @subtotals {
+    invariant @subtotals.size == between.subtotals.size
+    invariant every at in 0..index { @subtotals[at].has_dropped(between.subtotals[at], dropped) }
+    invariant every at in index..@subtotals.size {
+      identical(@subtotals[at], between.subtotals[at])
+    }
+
+    subtotal.drop_column(dropped)
+  }
+
+  prove every at, subtotal in @subtotals { summarizes(subtotal, @details, @hierarchies, []) } by {
+    dropping_keeps_sums(
+      between.subtotals[at],
+      subtotal,
+      between.details,
+      @details,
+      @hierarchies,
+      dropped,
+    )
+  }
+
+  prove every key, _ in @details.rows {
+    any measure in 0..@details.columns.size { @details.amount(key, measure) is not none }
+  } by {
+    prove every other in 0..between.measure_count() {
+      if other != dropped {
+        @details.amount(key, other - Int(other > dropped)) == between.details.amount(key, other)
+      }
+    }
+  }
+}
+
+fn Cube.remove_entries_with_only(edit self, measure: Measure) {
+  claim every key, _ in @details.rows { @holds_another(key, measure) }
+  claim every key: List<Id>, other: Measure {
+    other == measure or @details.amount(key, other) == (old @details).amount(key, other)
+  }
+
+  claim identical(@hierarchies, old @hierarchies) and @details.grain == old @details.grain
+  claim @measure_count() == (old self).measure_count() and @kept() == (old self).kept()
+  claim never panics
+
+  missing = List<Int?>.filled(@measure_count(), none)
+  keys = @keys_with_only(measure)
+  for at, key in keys {
+    invariant identical(@hierarchies, old @hierarchies) and @details.grain == old @details.grain
+    invariant @measure_count() == (old self).measure_count() and @kept() == (old self).kept()
+    invariant every each: List<Id>, other: Measure {
+      @details.amount(each, other)
+        == if keys[..at].has(each) { none } else { (old @details).amount(each, other) }
+    }
+
+    @put(key, missing)
+  }
 }
 
 // Lists the keys of the entries that hold no measure but this one.
@@ -201,12 +290,24 @@ fn Cube.keys_with_only(self, measure: Measure) -> List<List<Id>> {
   claim never panics
 
   var keys = List<List<Id>>()
-  for at in 0..@details.rows.size {
-    if not any other in 0..@measure_count() {
-      other != measure and @tally_at(at, other).count > 0
-    } {
-      keys.push(@details.rows.key_at(at))
+  for row in 0..@details.rows.size {
+    invariant every key: List<Id> {
+      keys.has(key)
+        == (@details.rows.position(key) is some(at)
+          and at < row
+          and not @holds_another(key, measure))
     }
+
+    has_another = any other in 0..@measure_count() {
+      other != measure and @tally_at(row, other).count > 0
+    }
+
+    prove every other in 0..@measure_count() {
+      @tally_at(row, other) == @details.tally(@details.rows.key_at(row), other)
+    }
+
+    prove has_another == @holds_another(@details.rows.key_at(row), measure)
+    if not has_another { keys.push(@details.rows.key_at(row)) }
   }
 
   keys

@@ -54,6 +54,21 @@ pub spec fn has_single_amounts(details: Totals) -> Bool {
   }
 }
 
+pub spec fn has_no_empty_entries(details: Totals) -> Bool {
+  every key, _ in details.rows {
+    any measure in 0..details.columns.size { details.amount(key, measure) is not none }
+  }
+}
+
+// What the detailed entries hold for a key that has these amounts.
+pub spec fn entry_part(amounts: [Int?], part: Part) -> Int {
+  match part {
+    :entries => Int(any amount in amounts { amount is not none })
+    :sum(measure) => if measure < amounts.size { amounts[measure] else 0 } else { 0 }
+    :count(measure) => Int(measure < amounts.size and amounts[measure] is not none)
+  }
+}
+
 // A table of the grain `stored` has the detail for these groups and these filters.
 pub spec fn can_answer(stored: [Depth], grain: [Depth], filters: [Filter]) -> Bool {
   stored.size == grain.size
@@ -84,6 +99,29 @@ pub proof fn rows_follow_entries(
 ) {
   require has_single_entries(details), summarizes(totals, details, hierarchies, filters)
   claim has_occupied_groups(totals, details, hierarchies, filters)
+  claim every _, entries in totals.rows { entries > 0 }
+
+  prove every group: List<Id> {
+    totals.held(group, :entries) >= 0
+      and (totals.held(group, :entries) > 0) == any key, _ in details.rows {
+        falls_in(key, hierarchies, details.grain, totals.grain, filters, group)
+      }
+  } by {
+    prove totals.held(group, :entries)
+      == details.beneath(hierarchies, totals.grain, filters, group, :entries)
+  }
+
+  // A group with no entries has no amounts either, and so no row.
+  prove every group: List<Id>, measure: Measure {
+    if totals.held(group, :entries) == 0 { totals.tally(group, measure) == nothing }
+  } by {
+    prove every key, _ in details.rows {
+      not falls_in(key, hierarchies, details.grain, totals.grain, filters, group)
+    }
+
+    prove totals.held(group, :sum(measure)) == 0
+    prove totals.held(group, :count(measure)) == 0
+  }
 }
 
 pub proof fn groups_are_real(
@@ -245,6 +283,99 @@ pub proof fn adding_keeps_sums(
         totals.grain[dimension],
       )
     }
+  }
+}
+
+// Giving one key new amounts leaves a table of detailed entries, in which no other key has changed.
+pub proof fn entries_stay_single(before: Totals, after: Totals, key: [Id], amounts: [Int?]) {
+  require has_single_entries(before), has_single_amounts(before), has_no_empty_entries(before)
+  require after.columns.size == before.columns.size, amounts.size == before.columns.size
+  require every amount in amounts { Int.min_value() <= (amount else 0) <= Int.max_value() }
+  require every other: List<Id>, part: Part {
+    after.held(other, part)
+      == if other == key { entry_part(amounts, part) } else { before.held(other, part) }
+  }
+
+  claim has_single_entries(after) and has_single_amounts(after) and has_no_empty_entries(after)
+  claim every other, _ in after.rows { other == key or before.rows.has(other) }
+  claim every measure, amount in amounts { after.amount(key, measure) == amount }
+  claim every other: List<Id>, measure: Measure {
+    other == key or after.amount(other, measure) == before.amount(other, measure)
+  }
+
+  prove every other: List<Id>, measure: Measure {
+    other == key or after.tally(other, measure) == before.tally(other, measure)
+  } by {
+    prove other == key or after.held(other, :sum(measure)) == before.held(other, :sum(measure))
+    prove other == key or after.held(other, :count(measure)) == before.held(other, :count(measure))
+  }
+
+  prove every measure: Measure {
+    after.tally(key, measure).sum == entry_part(amounts, :sum(measure))
+      and after.tally(key, measure).count == entry_part(amounts, :count(measure))
+  } by {
+    prove after.held(key, :sum(measure)) == entry_part(amounts, :sum(measure))
+    prove after.held(key, :count(measure)) == entry_part(amounts, :count(measure))
+  }
+
+  prove after.held(key, :entries) == entry_part(amounts, :entries)
+  prove every other: List<Id> {
+    other == key or after.held(other, :entries) == before.held(other, :entries)
+  }
+
+  prove every other, _ in after.rows { other == key or before.rows.has(other) }
+  prove every measure, amount in amounts { after.amount(key, measure) == amount }
+}
+
+// A new measure has no amounts, so its totals are right with nothing in them.
+pub proof fn widening_keeps_sums(
+  totals: Totals,
+  wider: Totals,
+  details: Totals,
+  wider_details: Totals,
+  hierarchies: [Hierarchy],
+) {
+  require summarizes(totals, details, hierarchies, [])
+  require wider.has_widened(totals), wider_details.has_widened(details)
+  claim summarizes(wider, wider_details, hierarchies, [])
+
+  prove every group: List<Id>, part: Part {
+    wider.held(group, part) == wider_details.beneath(hierarchies, wider.grain, [], group, part)
+  } by {
+    prove every key: List<Id> { wider_details.held(key, part) == details.held(key, part) }
+    prove wider.held(group, part) == totals.held(group, part)
+  }
+}
+
+// Dropping a measure from a table and from the entries only renumbers the others.
+pub proof fn dropping_keeps_sums(
+  totals: Totals,
+  narrower: Totals,
+  details: Totals,
+  narrower_details: Totals,
+  hierarchies: [Hierarchy],
+  dropped: Measure,
+) {
+  require summarizes(totals, details, hierarchies, [])
+  require narrower.has_dropped(totals, dropped), narrower_details.has_dropped(details, dropped)
+  claim summarizes(narrower, narrower_details, hierarchies, [])
+
+  prove every group: List<Id>, part: Part {
+    narrower.held(group, part)
+      == narrower_details.beneath(hierarchies, narrower.grain, [], group, part)
+  } by {
+    spec was = part_before(part, dropped)
+    prove every key: List<Id> { narrower_details.held(key, part) == details.held(key, was) }
+    prove narrower.held(group, part) == totals.held(group, was)
+  }
+}
+
+// Which part this was before a measure was dropped.
+spec fn part_before(part: Part, dropped: Measure) -> Part {
+  match part {
+    :entries => part
+    :sum(measure) => :sum(Measure.of(measure + Int(measure >= dropped)) else measure)
+    :count(measure) => :count(Measure.of(measure + Int(measure >= dropped)) else measure)
   }
 }
 

@@ -39,8 +39,8 @@ pub type Totals {
   pub readonly columns: List<List<Tally>>,
 }
   claim every column in @columns { column.size == @rows.size }
-  claim every group, _ in @rows {
-    any part: Part { @held(group, part) != 0 }
+  claim every group, entries in @rows {
+    entries != 0 or any measure in 0..@columns.size { @tally(group, measure) != nothing }
   }
 
 pub fn Totals.new(take grain: Grain, measure_count: Size) -> Totals {
@@ -63,18 +63,96 @@ internal fn Totals.add(edit self, group: [Id], change: Change) {
     @beneath(hierarchies, to, [], coarse, part)
       == (old self).beneath(hierarchies, to, [], coarse, part)
         + if falls_in(group, hierarchies, @grain, to, [], coarse) { change.get(part) } else { 0 }
+  } by {
+    one_row_differs(old self, self, group, hierarchies, to, coarse, part)
+  }
+
+  prove fits(@held(group, :entries) + change.get(:entries), :entries)
+  prove every measure in 0..@columns.size {
+    has_room(@tally(group, measure), change.tallies[measure])
+  } by {
+    prove fits(@held(group, :sum(measure)) + change.get(:sum(measure)), :sum(measure))
+    prove fits(@held(group, :count(measure)) + change.get(:count(measure)), :count(measure))
   }
 
   at = @rows.position_or_insert(group, 0)
+  prove every measure, column in @columns {
+    (column.get(at) else nothing) == (old self).tally(group, measure)
+  }
+
   @rows.value_at(at) += change.entries
-  for measure, edit column in @columns {
-    if at == column.size { column.push(nothing) }
-    column[at] = column[at].plus(change.tallies[measure])
+  add_tallies(edit @columns, at, change.tallies)
+  prove every other: List<Id> {
+    other == group or @rows.position(other) == (old @rows).position(other)
+  }
+
+  prove every other: List<Id>, measure: Measure {
+    if other == group and measure < @columns.size {
+      is_sum(
+        tally_in(@rows, @columns, other, measure),
+        (old self).tally(group, measure),
+        change.tallies[measure],
+      )
+    } else {
+      tally_in(@rows, @columns, other, measure) == (old self).tally(other, measure)
+    }
   }
 
   if @rows.value_at(at) == 0 and @columns.all(column => column[at] == nothing) {
-    @rows.swap_remove(group)
-    for edit column in @columns { column.swap_remove(at) }
+    remove_row(edit @rows, edit @columns, group, at)
+  }
+}
+
+// Adds to the tallies of a row, which may be a new last one.
+fn add_tallies(edit columns: [List<Tally>], at: Size, tallies: [Tally]) {
+  proved require tallies.size == columns.size
+  proved require every measure, column in columns {
+    at <= column.size and has_room(column.get(at) else nothing, tallies[measure])
+  }
+
+  claim every measure, column in columns {
+    has_added(column, (old columns)[measure], at, tallies[measure])
+  }
+
+  claim never panics
+
+  for measure, edit column in columns {
+    invariant every done in 0..measure {
+      has_added(columns[done], (old columns)[done], at, tallies[done])
+    }
+
+    invariant every left in measure..columns.size { columns[left] == (old columns)[left] }
+
+    if at == column.size { column.push(nothing) }
+    column[at] = column[at].plus(tallies[measure])
+  }
+}
+
+// The last row takes its place, in the map and in each column alike.
+fn remove_row(edit rows: Map<List<Id>, Int>, edit columns: [List<Tally>], group: [Id], at: Size) {
+  proved require rows.position(group) == at, every column in columns { column.size == rows.size }
+  claim every column in columns { column.size == rows.size }
+  claim not rows.has(group)
+    and every other: List<Id> { other == group or rows.get(other) == (old rows).get(other) }
+  claim every other: List<Id>, measure: Measure {
+    other == group
+      or tally_in(rows, columns, other, measure) == tally_in(old rows, old columns, other, measure)
+  }
+
+  claim never panics
+
+  rows.swap_remove(group)
+  for measure, edit column in columns {
+    invariant every done in 0..measure { columns[done] == (old columns)[done].swap_removed(at) }
+    invariant every left in measure..columns.size { columns[left] == (old columns)[left] }
+
+    column.swap_remove(at)
+  }
+
+  prove every other: List<Id> {
+    if other != group and (old rows).position(other) is some(was) {
+      rows.position(other) == if was == rows.size { at } else { was }
+    }
   }
 }
 
@@ -138,6 +216,17 @@ fn Totals.read_row(self, at: Size, sign: Sign, edit change: Change) {
 
   claim never panics
 
+  spec group = @rows.key_at(at)
+  prove is_within(@held(group, :entries), :entries, max_entries)
+  prove every measure, column in @columns {
+    column[at] == @tally(group, measure)
+      and column[at].sum > -(1 << 127)
+      and column[at].count > -(1 << 63)
+  } by {
+    prove is_within(@held(group, :sum(measure)), :sum(measure), max_entries)
+    prove is_within(@held(group, :count(measure)), :count(measure), max_entries)
+  }
+
   change.entries = if sign is :plus { @rows.value_at(at) } else { -@rows.value_at(at) }
   for measure, column in @columns {
     change.tallies[measure] = if sign is :plus { column[at] } else { column[at].negated() }
@@ -146,12 +235,7 @@ fn Totals.read_row(self, at: Size, sign: Sign, edit change: Change) {
 
 // Adds a measure that no entry holds.
 internal fn Totals.add_column(edit self) {
-  claim @grain == old @grain and identical(@rows, old @rows)
-  claim @columns.size == old @columns.size + 1
-  claim every group: List<Id>, measure: Measure {
-    @tally(group, measure) == (old self).tally(group, measure)
-  }
-
+  claim @has_widened(old self)
   claim never panics
 
   @columns.push(List.filled(@rows.size, nothing))
@@ -192,9 +276,33 @@ pub spec fn Totals.has_real_groups(self, hierarchies: [Hierarchy]) -> Bool {
 
 // A group's tally of a measure, which is nothing if there's no such row or no such measure.
 pub spec fn Totals.tally(self, group: [Id], measure: Int) -> Tally {
-  at = @rows.position(group) else return nothing
-  column = @columns.get(measure) else return nothing
+  tally_in(@rows, @columns, group, measure)
+}
+
+spec fn tally_in(
+  rows: Map<List<Id>, Int>,
+  columns: [List<Tally>],
+  group: [Id],
+  measure: Int,
+) -> Tally {
+  at = rows.position(group) else return nothing
+  column = columns.get(measure) else return nothing
   column.get(at) else nothing
+}
+
+spec fn has_room(tally: Tally, change: Tally) -> Bool {
+  -(1 << 127) < tally.sum + change.sum < 1 << 127
+    and -(1 << 63) < tally.count + change.count < 1 << 63
+}
+
+spec fn is_sum(total: Tally, tally: Tally, change: Tally) -> Bool {
+  total.sum == tally.sum + change.sum and total.count == tally.count + change.count
+}
+
+spec fn has_added(column: [Tally], before: [Tally], at: Size, change: Tally) -> Bool {
+  column.size == max(before.size, at + 1)
+    and is_sum(column[at], before.get(at) else nothing, change)
+    and every other, tally in before { other == at or column[other] == tally }
 }
 
 // What the table holds for a group, which is 0 if it has no row.
@@ -227,6 +335,16 @@ pub spec fn Totals.has_gained(
       @held(group, part)
         == before.held(group, part)
           + signed(sign, finer.beneath(hierarchies, @grain, filters, group, part))
+    }
+}
+
+// The table is as it was, but for a last column that has nothing in it.
+pub spec fn Totals.has_widened(self, before: Totals) -> Bool {
+  @grain == before.grain
+    and identical(@rows, before.rows)
+    and @columns.size == before.columns.size + 1
+    and every group: List<Id>, measure: Measure {
+      @tally(group, measure) == before.tally(group, measure)
     }
 }
 
@@ -263,4 +381,47 @@ pub spec fn Totals.share(
   part: Part,
 ) -> Int {
   if falls_in(key, hierarchies, @grain, to, filters, group) { @held(key, part) } else { 0 }
+}
+
+// If two tables differ in just one group, then so do their sums, whatever the order of their rows.
+proof fn one_row_differs(
+  before: Totals,
+  after: Totals,
+  group: [Id],
+  hierarchies: [Hierarchy],
+  to: [Depth],
+  coarse: [Id],
+  part: Part,
+) {
+  require after.grain == before.grain
+  require every other: List<Id> {
+    other == group or after.held(other, part) == before.held(other, part)
+  }
+
+  claim after.beneath(hierarchies, to, [], coarse, part)
+      - after.share(group, hierarchies, to, [], coarse, part)
+    == before.beneath(hierarchies, to, [], coarse, part)
+      - before.share(group, hierarchies, to, [], coarse, part)
+
+  spec firsts = before.rows.entry_list()
+  spec seconds = after.rows.entry_list()
+  sum_by_rows_or_columns(
+    firsts,
+    seconds,
+    (first, second) => if first.key == second.key and first.key != group {
+      before.share(first.key, hierarchies, to, [], coarse, part)
+    } else {
+      0
+    },
+    first => if first.key != group {
+      before.share(first.key, hierarchies, to, [], coarse, part)
+    } else {
+      0
+    },
+    second => if second.key != group {
+      after.share(second.key, hierarchies, to, [], coarse, part)
+    } else {
+      0
+    },
+  )
 }

@@ -124,6 +124,45 @@ proof fn rows_are_distinct(map: SubtotalMap, rows: [Row], totals: Totals, by: [S
   }
 }
 
+proof fn tallies_agree(
+  map: SubtotalMap,
+  row: Row,
+  totals: Totals,
+  group: [Id],
+  measure: Measure,
+  by: [Str],
+  filters: [Filter],
+  numbered: [grain.Filter],
+) {
+  spec hierarchies = map.cube.hierarchies
+  spec details = map.cube.details
+  spec entries = details.rows.entry_list()
+
+  require summarizes(totals, details, hierarchies, numbered)
+  require row.tally(measure) == totals.tally(group, measure)
+  require every entry in entries {
+    map.counts_in(entry.key, row, by, filters)
+      == falls_in(entry.key, hierarchies, details.grain, totals.grain, numbered, group)
+  }
+
+  claim map.tallies(row, measure, by, filters)
+
+  prove totals.held(group, :sum(measure))
+    == details.beneath(hierarchies, totals.grain, numbered, group, :sum(measure))
+  prove totals.held(group, :count(measure))
+    == details.beneath(hierarchies, totals.grain, numbered, group, :count(measure))
+  sum_same(
+    entries,
+    entry => details.share(entry.key, hierarchies, totals.grain, numbered, group, :sum(measure)),
+    entry => map.amount_in(row, entry.key, measure, by, filters) else 0,
+  )
+  sum_same(
+    entries,
+    entry => details.share(entry.key, hierarchies, totals.grain, numbered, group, :count(measure)),
+    entry => Int(map.amount_in(row, entry.key, measure, by, filters) is not none),
+  )
+}
+
 proof fn rows_answer(
   map: SubtotalMap,
   rows: [Row],
@@ -161,6 +200,9 @@ proof fn rows_answer(
       == details.beneath(hierarchies, totals.grain, numbered, groups[at].key, :entries)
     prove row.entries == entries.sum(entry => Int(map.counts_in(entry.key, row, by, filters)))
     prove row.entries > 0
+    prove every measure in 0..details.columns.size { map.tallies(row, measure, by, filters) } by {
+      tallies_agree(map, row, totals, groups[at].key, Measure(measure), by, filters, numbered)
+    }
   }
 
   prove every key, _ in details.rows {
