@@ -30,16 +30,43 @@ fn main() {
 
 demo/main.stet is a longer example, which `stet run demo/main.stet` builds and runs.
 
+A map can hold several measures. The first is its main one, which plain amounts and sums belong to.
+
+```stet
+import local/subtotals { Dimension, SubtotalMap }
+
+fn main() {
+  place = Dimension { name: "place", levels: ["country", "shop"] }
+  var sales = SubtotalMap.new([place], measures: ["revenue", "units", "cost"])
+  sales.add_members("place", ["France", "Lille"])
+  sales.add_members("place", ["France", "Paris"])
+
+  sales.add_amounts(["Lille"], [("revenue", 120), ("units", 3)])
+  sales.add_amounts(["Paris"], [("revenue", 70), ("units", 2), ("cost", 25)])
+
+  // Lille's cost is missing, and not zero, so it isn't counted.
+  if sales.query(["country"]).tally_of(["France"], "cost") is some(cost) {
+    Console.print("cost {cost.sum} over {cost.count}")  // cost 25 over 1
+  }
+}
+```
+
 ## The calls
 
 | Call | What it does |
 |-|-|
-| `SubtotalMap.new(dimensions)` | Makes an empty map. Each dimension lists its levels, coarsest first. |
+| `SubtotalMap.new(dimensions, measures)` | Makes an empty map. Each dimension lists its levels, coarsest first. If `measures` is left out, there's one, named "amount". |
+| `measures()` | Lists the measures, in the order that they were declared. |
+| `add_measure(name)` | Adds a last measure, which has no amounts. |
+| `drop_measure(name)` | Drops any measure but the main one, with its amounts and the entries that held nothing else. |
 | `add_members(dimension, path)` | Declares the members of a path that are new. The path starts at the coarsest level. |
 | `move(level, member, to)` | Puts a member under a new parent, along with all its amounts. |
 | `members(level)`, `parent(level, member)` | Read the hierarchy. |
-| `set(key, amount)`, `add(key, amount)` | Replace an entry's amount, or add to it. Both create the entry if it's missing. |
-| `get(key)`, `remove(key)` | Return an entry's amount, or none if there's no entry. |
+| `set_amounts(key, amounts)`, `add_amounts(key, amounts)` | Replace the amounts of the named measures, or add to them. A missing amount starts from zero. |
+| `clear_amounts(key, measures)` | Makes those measures' amounts missing. An entry goes when its last amount does. |
+| `get_amounts(key)` | Lists a key's amounts in the order of `measures()`, with none for each that's missing. |
+| `set(key, amount)`, `add(key, amount)`, `get(key)` | Set, add to or read the main measure's amount alone. |
+| `remove(key)` | Removes the whole entry. Returns its main amount, or none if that's missing. |
 | `entry_count()` | Counts the entries. |
 | `keep(levels)`, `discard(levels)` | Start or stop keeping a table of subtotals, at any time. |
 | `tables()` | Lists the stored tables and their sizes. |
@@ -48,9 +75,15 @@ demo/main.stet is a longer example, which `stet run demo/main.stet` builds and r
 - A key names a member of each dimension's finest level, in the order of the dimensions.
 - No two levels may share a name, and nor may two members of one level. So call a month "2027-01",
   and not "January".
+- No two measures may share a name, but one may have the name of a level or a member.
+- An edit has to name at least one measure, and none twice. If any part of it is refused, all of it is.
 - A dimension that `keep` or `query` doesn't mention is totaled as a whole.
 - An answer has `rows`, sorted by their labels, and the `source` table that they came from. A row
-  has `labels`, a `sum` and its number of `entries`. `answer.sum_of(labels)` looks one up.
+  has `labels`, the main measure's `sum` and its number of `entries`. `answer.sum_of(labels)` looks
+  a sum up.
+- `row.tallies()` has a `Tally` for each of `answer.measures`: its `sum`, and the `count` of the
+  row's entries that hold it. Divide by that count for an average, and mind that it may be 0.
+  `answer.tally_of(labels, measure)` looks one up.
 - Amounts are Ints and sums are i128s, so a sum can't overflow.
 - A call that's refused, such as one with a name that was never declared, fails with a `Problem`
   (problem.stet).

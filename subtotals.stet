@@ -564,15 +564,20 @@ pub fn SubtotalMap.query(self, by: [Str], filters: [Filter] = []) -> Answer fail
 
   wanted = @grain_of(by)
   numbered = filters.map(filter => @numbered(filter))
-
-  // An importer's proof that it never panics needs this step (test/importer.sh).
-  prove grain.suffices(@cube.details.grain, wanted, numbered)
   proof source_is_best(self, wanted, by, filters, numbered)
-  (totals, source) = @cube.query(wanted, numbered)
+  (totals, source) = @totals_of(wanted, numbered)
   rows = @rows_of(totals, by.map(name => @names.level(name)))
   proof rows_answer(self, rows, totals, by, filters, numbered)
   proof rows_are_distinct(self, rows, totals, by)
   Answer.new(rows, @describe(source), @measures())
+}
+
+// An importer's proof that it never panics needs this `proved require` (test/importer.sh), which
+// the cube's own method can't have, since it's `pub`.
+fn SubtotalMap.totals_of(self, wanted: Grain, filters: [grain.Filter]) -> (Totals, read Totals) {
+  proved require grain.suffices(@cube.details.grain, wanted, filters)
+
+  @cube.query(wanted, filters)
 }
 
 fn SubtotalMap.rows_of(self, totals: Totals, levels: [Level]) -> List<Row> {

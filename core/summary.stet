@@ -2,7 +2,8 @@
 // use. Nothing here runs.
 //
 // Some lemmas require that a list isn't too long for code. This package's own proof infers that,
-// but the proof in a program that imports it doesn't (test/importer.sh).
+// but the proof in a program that imports it doesn't (test/importer.sh). That proof also gets lost
+// in the rules about single amounts, unless they and `Totals.tally` are `opaque`.
 
 import ./grain {
   Filter, Grain, Level, covers, falls_in, is_above, is_key, is_selected, lifted, member_over,
@@ -48,6 +49,8 @@ pub spec fn has_single_entries(details: Totals) -> Bool {
 
 // Each tally is of one amount or of none.
 pub spec fn has_single_amounts(details: Totals) -> Bool {
+  opaque
+
   every key: List<Id>, measure: Measure {
     tally = details.tally(key, measure)
     tally == nothing or (tally.count == 1 and Int.min_value() <= tally.sum <= Int.max_value())
@@ -55,6 +58,8 @@ pub spec fn has_single_amounts(details: Totals) -> Bool {
 }
 
 pub spec fn has_no_empty_entries(details: Totals) -> Bool {
+  opaque
+
   every key, _ in details.rows {
     any measure in 0..details.columns.size { details.amount(key, measure) is not none }
   }
@@ -290,6 +295,7 @@ pub proof fn adding_keeps_sums(
 pub proof fn entries_stay_single(before: Totals, after: Totals, key: [Id], amounts: [Int?]) {
   require has_single_entries(before), has_single_amounts(before), has_no_empty_entries(before)
   require after.columns.size == before.columns.size, amounts.size == before.columns.size
+  require key.size <= Size.max_items()
   require every amount in amounts { Int.min_value() <= (amount else 0) <= Int.max_value() }
   require every other: List<Id>, part: Part {
     after.held(other, part)

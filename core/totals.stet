@@ -276,6 +276,8 @@ pub spec fn Totals.has_real_groups(self, hierarchies: [Hierarchy]) -> Bool {
 
 // A group's tally of a measure, which is nothing if there's no such row or no such measure.
 pub spec fn Totals.tally(self, group: [Id], measure: Int) -> Tally {
+  opaque
+
   tally_in(@rows, @columns, group, measure)
 }
 

@@ -1,5 +1,5 @@
 #!/bin/sh
-# Adds the package to a new program, which runs the README's example and has to pass `stet prove`.
+# Adds the package to a new program, which runs the README's examples and has to pass `stet prove`.
 # A `proved require` on any `pub` function, even in core/, would have every such program prove the
 # package again. So a function that has one is `internal` or private.
 set -eu
@@ -8,11 +8,19 @@ package=$PWD
 program=$(mktemp -d)
 trap 'rm -rf "$program"' EXIT
 
+# Makes the README's first or second example the program.
+use_example() {
+  awk -v wanted="$1" '/^```$/ { on = 0 } on; /^```stet$/ { on = ++seen == wanted }' \
+    "$package/README.md" > src/main.stet
+}
+
 mkdir "$program/src"
 cp package.stet "$program"
-sed -n '/^```stet$/,/^```$/p' README.md | grep -v '^```' > "$program/src/main.stet"
 cd "$program"
+use_example 2
 stet add "$package" local/subtotals
+test "$(stet run src/main.stet)" = "cost 25 over 1"
+use_example 1
 test "$(stet run src/main.stet)" = "Belgium: 190
 from country and month"
 stet prove
@@ -53,11 +61,25 @@ fn look_up(sales: SubtotalMap, level: Str, member: Str, filters: [Filter]) -> i1
   sales.query([level], filters).sum_of([member])
 }
 
+fn count_costs(edit sales: SubtotalMap, key: [Str]) -> Int? {
+  claim never panics
+
+  sales.add_measure("cost")
+  sales.set_amounts(key, [("cost", 1)])
+  sales.add_amounts(key, [("amount", 1), ("cost", 1)])
+  sales.clear_amounts(key, ["amount"])
+  _ = (sales.measures(), sales.get_amounts(key))
+  answer = sales.query([])
+  sales.drop_measure("cost")
+  answer.tally_of([], "cost")?.count
+}
+
 fn main() {
   var sales = SubtotalMap.new([Dimension { name: "place", levels: ["region", "shop"] }])
   Console.print("{count_rows(edit sales)}")
   record(edit sales, ["Lille"], 2)
   _ = look_up(sales, "shop", "Lille", [])
+  _ = count_costs(edit sales, ["Lille"])
 }
 END
 stet prove --thorough
