@@ -93,7 +93,6 @@ pub fn Measures.drop(edit self, name: Str) -> Measure {
   spec before = @names.keys()
   @names.retain(other => other != name)
   prove @names.keys() == before.filter(other => other != name)
-  prove before == before[..measure] + [before[measure]] + before[measure + 1..]
   prove before[..measure].filter(other => other != name) == before[..measure]
   prove before[measure + 1..].filter(other => other != name) == before[measure + 1..]
   measure

@@ -102,6 +102,4 @@ pub proof fn summary_is_plausible(
   spec everything = hierarchies.map(_ => root)
   prove every key: List<Id> { lifted(hierarchies, key, totals.grain, top) == everything }
   rolls_up(totals, details, hierarchies, filters, top, [], everything, :entries)
-  prove totals.rows.entry_list().sum(row => row.value)
-    == totals.beneath(hierarchies, top, [], everything, :entries)
 }

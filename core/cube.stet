@@ -192,7 +192,6 @@ pub fn Cube.add_measure(edit self) {
 
   @details.add_column()
   for index, edit subtotal in @subtotals {
-    invariant @subtotals.size == old @subtotals.size
     invariant every at in 0..index { @subtotals[at].has_widened((old @subtotals)[at]) }
     invariant every at in index..@subtotals.size { identical(@subtotals[at], (old @subtotals)[at]) }
 
@@ -226,7 +225,6 @@ pub fn Cube.drop_measure(edit self, dropped: Measure) {
 
   @details.drop_column(dropped)
   for index, edit subtotal in @subtotals {
-    invariant @subtotals.size == between.subtotals.size
     invariant every at in 0..index { @subtotals[at].has_dropped(between.subtotals[at], dropped) }
     invariant every at in index..@subtotals.size {
       identical(@subtotals[at], between.subtotals[at])
@@ -291,19 +289,8 @@ fn Cube.keys_with_only(self, measure: Measure) -> List<List<Id>> {
 
   var keys = List<List<Id>>()
   for row in 0..@details.rows.size {
-    invariant every key: List<Id> {
-      keys.has(key)
-        == (@details.rows.position(key) is some(at)
-          and at < row
-          and not @holds_another(key, measure))
-    }
-
     has_another = any other in 0..@measure_count() {
       other != measure and @tally_at(row, other).count > 0
-    }
-
-    prove every other in 0..@measure_count() {
-      @tally_at(row, other) == @details.tally(@details.rows.key_at(row), other)
     }
 
     prove has_another == @holds_another(@details.rows.key_at(row), measure)
@@ -395,7 +382,6 @@ pub fn Cube.query(self, grain: Grain, filters: [Filter]) -> (Totals, read Totals
   claim before Totals.add_all(finer: scanned) { identical(scanned, @source(grain, filters)) }
 
   source = @source(grain, filters)
-  proof details_are_plausible(@details)
   proof if not identical(source, @details) {
     groups_are_real(source, @details, @hierarchies, [])
     summary_is_plausible(source, @details, @hierarchies, [])
@@ -413,7 +399,6 @@ pub fn Cube.query(self, grain: Grain, filters: [Filter]) -> (Totals, read Totals
   }
 
   proof rows_follow_entries(totals, @details, @hierarchies, filters)
-  proof groups_are_real(totals, @details, @hierarchies, filters)
   (totals, source)
 }
 

@@ -111,9 +111,6 @@ pub proof fn rows_follow_entries(
       and (totals.held(group, :entries) > 0) == any key, _ in details.rows {
         falls_in(key, hierarchies, details.grain, totals.grain, filters, group)
       }
-  } by {
-    prove totals.held(group, :entries)
-      == details.beneath(hierarchies, totals.grain, filters, group, :entries)
   }
 
   // A group with no entries has no amounts either, and so no row.
@@ -349,7 +346,6 @@ pub proof fn widening_keeps_sums(
     wider.held(group, part) == wider_details.beneath(hierarchies, wider.grain, [], group, part)
   } by {
     prove every key: List<Id> { wider_details.held(key, part) == details.held(key, part) }
-    prove wider.held(group, part) == totals.held(group, part)
   }
 }
 
@@ -490,10 +486,5 @@ pub proof fn shifting_keeps_sums(
     } by {
       key_stays(before, after, filter.level, member, entry.key, details.grain, to)
     }
-
-    prove details.beneath(before, to, [], group, part)
-        - details.beneath(before, to, [filter], group, part)
-      == details.beneath(after, to, [], group, part)
-        - details.beneath(after, to, [filter], group, part)
   }
 }

@@ -117,12 +117,6 @@ fn add_tallies(edit columns: [List<Tally>], at: Size, tallies: [Tally]) {
   claim never panics
 
   for measure, edit column in columns {
-    invariant every done in 0..measure {
-      has_added(columns[done], (old columns)[done], at, tallies[done])
-    }
-
-    invariant every left in measure..columns.size { columns[left] == (old columns)[left] }
-
     if at == column.size { column.push(nothing) }
     column[at] = column[at].plus(tallies[measure])
   }
@@ -142,18 +136,7 @@ fn remove_row(edit rows: Map<List<Id>, Int>, edit columns: [List<Tally>], group:
   claim never panics
 
   rows.swap_remove(group)
-  for measure, edit column in columns {
-    invariant every done in 0..measure { columns[done] == (old columns)[done].swap_removed(at) }
-    invariant every left in measure..columns.size { columns[left] == (old columns)[left] }
-
-    column.swap_remove(at)
-  }
-
-  prove every other: List<Id> {
-    if other != group and (old rows).position(other) is some(was) {
-      rows.position(other) == if was == rows.size { at } else { was }
-    }
-  }
+  for edit column in columns { column.swap_remove(at) }
 }
 
 // Adds each row of a finer table that passes the filters to the group that holds it, or subtracts
