@@ -29,7 +29,6 @@ None.
   are at fault, the refusal names the first that the call lists.
 - Looking up an unknown measure in an answer is refused even if no row has those labels.
 - An answer keeps the measures that the map had when it was queried.
-- The main measure never changes. Dropping another keeps the rest in their order.
 - A move rewrites the past: all of a shop's amounts go to its new region, whatever their day.
 - `get`, `remove` and filters refuse a member that was never declared, so that a typo isn't taken
   for missing data.

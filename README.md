@@ -76,7 +76,7 @@ fn main() {
 - No two levels may share a name, and nor may two members of one level. So call a month "2027-01",
   and not "January".
 - No two measures may share a name, but one may have the name of a level or a member.
-- An edit has to name at least one measure, and none twice. If any part of it is refused, all of it is.
+- An edit has to name at least one measure, and none twice. It's made whole, or refused whole.
 - A dimension that `keep` or `query` doesn't mention is totaled as a whole.
 - An answer has `rows`, sorted by their labels, and the `source` table that they came from. A row
   has `labels`, the main measure's `sum` and its number of `entries`. `answer.sum_of(labels)` looks
@@ -90,8 +90,9 @@ fn main() {
 
 ## What it costs
 
-An edit updates one row of each stored table. A query reads every row of the table that it uses,
-even if it has a filter.
+An edit updates one row of each stored table, in every measure. A query reads every row of the table
+that it uses, even if it has a filter. Each measure takes 24 bytes in each row of each table, even
+where it's missing. `add_measure` makes that room, and `drop_measure` looks at every entry.
 
 A move makes one query for the member's amounts, in enough detail for every subtotal that's by a
 level above the member. It does so even if the member has no entries, or its totals end up where
@@ -100,6 +101,7 @@ levels. Beside `["country", "month"]` that's `["shop", "month"]`. With just `["s
 would still read all the entries.
 
 These are rough times for a million entries and two tables of subtotals, from test/million.stet.
+The map has one measure.
 
 | Call | Time |
 |-|-|
@@ -109,25 +111,37 @@ These are rough times for a million entries and two tables of subtotals, from te
 | A move that reads a table of 34,000 rows | 0.4 ms |
 | A query that returns a million rows | 1 s |
 
+With three measures on each of those keys, one map loads in about 0.6 s and takes 140 MB. Three maps
+take 1.5 s and 290 MB (test/three_measures.stet).
+
 ## What's proved
 
-These are proved of the calls above, for any dimensions and any names. The first is claimed in
-core/cube.stet and the rest in subtotals.stet and answer.stet, in words that meaning.stet and
-refusals.stet define.
-- Every subtotal has the sum and the number of the entries beneath it, after any call.
-- Each row of an answer has the sum and the number of the entries that pass the filters and are
-  beneath its labels. A group has a row exactly when it has such an entry, even if the sum is zero.
-- Rows are sorted by their labels, no two have the same ones, and `sum_of` finds each and no other.
+These are proved of the calls above, for any dimensions, measures and names. The first two are
+claimed in core/cube.stet and the rest in subtotals.stet and answer.stet, in words that
+meaning.stet, refusals.stet and measures.stet define.
+- After any call, every subtotal has the number of the entries beneath it, and for every measure
+  their sum and how many of them hold it.
+- There's an entry under a key exactly when it has an amount of some measure.
+- Each row of an answer has those same numbers, of the entries that pass the filters and are beneath
+  its labels. A group has a row exactly when it has such an entry, even if its sums are zero.
+- Measures never mix. A measure's sums and counts come from its own amounts alone, and no call that
+  sets, adds to, clears, adds or drops other measures changes those.
+- Rows are sorted by their labels, and no two have the same ones. `sum_of` and `tally_of` find each
+  and no other.
 - A query scans one stored table, and names that one as its source. Of the tables that can answer
   it, that's the first in `tables()` with the fewest rows.
-- `set`, `add` and `remove` do to their entry what the table above says, and leave the others alone.
+- `set`, `add`, `remove` and the three edits of named measures do to their entry what the table
+  above says, and leave the other entries alone.
+- `add_measure` puts its measure last, with no amounts. `drop_measure` drops just the one that it's
+  given, and keeps the others in order. No other call changes the measures.
 - `add_members` declares its path, and adds or moves no other member. `move` gives the member its
   new parent, and changes no other parent. Neither changes an entry.
 - `keep` and `discard` add or drop just the table that they're given. No other call changes which
   tables are kept.
-- `keep` scans no table but the one that a query by its levels would. `set`, `add`, `remove`,
+- `keep` scans no table but the one that a query by its levels would. Edits of an entry,
   `add_members` and `discard` scan none.
-- `get`, `entry_count`, `members`, `parent` and `tables` report what the map holds.
+- `get`, `get_amounts`, `entry_count`, `measures`, `members`, `parent` and `tables` report what the
+  map holds.
 - A call is refused exactly when one of the reasons in problem.stet applies, and then it changes
   nothing. Its `Problem` names something that's wrong with the first argument that's wrong.
 - Every call returns or is refused. None panics or loops forever, and no sum overflows.
@@ -136,7 +150,8 @@ The proofs stop at these points.
 - They assume that memory doesn't run out. That includes filling one of Stet's Maps or Sets, which
   hold 2^32 - 1 entries or members.
 - They say nothing about time. The claims on what a call scans are about `Totals.add_all`, the one
-  function that scans a table, so they wouldn't notice a scan that was written some other way.
+  function that adds up a table. They don't notice a scan that's written some other way, as the one
+  in `drop_measure` is.
 - A call that's added later has to keep the subtotals right, and not panic (proofs/no_panics.stet).
   If it's a method, it also has to change nothing if it's refused. It needs claims of its own for
   the rest, including that it comes to an end.
@@ -144,16 +159,21 @@ The proofs stop at these points.
 ## What's only tested
 
 - How a `Problem` is worded, and which fault it names if one argument has several.
+- That a map made without a list of measures has one named "amount", and that with one measure a row
+  equals `Row { labels, sum, entries }`.
+- That on a million keys, one map of three measures loads faster than three maps, in at most three
+  quarters of their memory (test/three_measures.stet).
 - Which table a move reads, and how long calls take. On a million entries, test/million.stet fails
   if an `add`, or a query, a `keep` or a move that a small table can serve, takes a twentieth as
   long as a scan. The times in the table above aren't checked.
-- That a program which adds the package can run the example above, and prove claims of its own that
+- That a program which adds the package can run the examples above, and prove claims of its own that
   rest on the package's, including `claim never panics` (test/importer.sh). The stricter line
   `must not panic` is refused in a program that edits or queries a map.
 
 Besides examples, generated runs of calls (tests/runs.tests) are compared with a model that keeps no
-totals (tests/model.tests). They use up to five dimensions of up to six levels, and names that
-differ only in case, spaces or accents.
+totals (tests/model.tests). They use up to five dimensions of up to six levels, up to five measures,
+and names that differ only in case, spaces or accents. Another run compares each measure with a map
+that holds it alone (tests/tallies.tests).
 
 Some indexes and sums are still checked at run time too, though the proofs show that those checks
 can't fail.
