@@ -1,7 +1,12 @@
 # Notes
 
 ## Open questions
-None.
+- **After scaling, is it all right that a sum adds up the rounded amounts?** The ticket "Scale a
+  measure by a fraction" asks that each amount, and each sum too, become the old figure times the
+  fraction, rounded. Both can't always hold along with rules 1 and 2. At 103/100, two amounts of 50
+  become 52 each, which add up to 104, but their old sum of 100 would become 103. The rules are
+  kept, so that sum is 104. A sum can differ from the ticket's figure by about half a unit for each
+  amount in it. None of the ticket's cases is affected.
 
 ## Rules that must always hold
 1. For every measure, every subtotal equals the sum of the entries beneath it, after any call.
@@ -14,6 +19,8 @@ None.
 8. Measures never mix. Each one's sums and counts are what a map that held it alone would give,
    whatever is done to the others.
 9. A missing amount isn't zero. An entry holds at least one amount, and goes when its last one does.
+10. Scaling a measure changes no other measure, and no count.
+11. Scaling by a fraction that equals 1 changes nothing.
 
 ## Other rules
 - If tables tie for the fewest rows, a subtotal is used before the detailed entries, and the
@@ -27,6 +34,9 @@ None.
   names that measure. The plain `add` names none, and fails with `amount_out_of_range` on any map.
 - An edit's key is checked first, then its measures' names, and then the range. If several measures
   are at fault, the refusal names the first that the call lists.
+- Scaling is refused for an unknown measure, then for a denominator that isn't positive, and then
+  for an amount that would leave the range of an Int. The denominator is checked even if the measure
+  has no amounts.
 - Looking up an unknown measure in an answer is refused even if no row has those labels.
 - An answer keeps the measures that the map had when it was queried.
 - A move rewrites the past: all of a shop's amounts go to its new region, whatever their day.
