@@ -18,6 +18,7 @@ pub type Problem =
   | measure_out_of_range(measure: Text)
   | measure_in_use(measure: Text)
   | is_main_measure(measure: Text)
+  | denominator_not_positive(denominator: Int)
 
 Problem is Shown {
   fn text(self) -> Text {
@@ -43,6 +44,7 @@ Problem is Shown {
       :measure_out_of_range(measure) => "the entry's amount of '{measure}' wouldn't fit in 64 bits"
       :measure_in_use(measure) => "there's already a measure named '{measure}'"
       :is_main_measure(measure) => "the main measure '{measure}' can't be dropped"
+      :denominator_not_positive(denominator) => "the denominator {denominator} isn't positive"
     }
   }
 }

@@ -8,6 +8,7 @@ part meaning, refusals, proofs/queries
 import ./answer
 import ./catalog { Catalog, are_valid, blames_dimensions, name_in }
 import ./core/cube { Cube }
+import ./core/fraction { Fraction }
 import ./core/grain {
   Grain, Level, covers, falls_in, is_key, is_selected, lifted, member_over, reaches,
 }
@@ -58,6 +59,7 @@ pub type SubtotalMap { names: Catalog, measure_names: Measures, cube: Cube }
     clear_amounts,
     add_measure,
     drop_measure,
+    scale,
   ] { identical(@cube.details, old @cube.details) }
   claim every pub method except [keep, discard] { @cube.kept() == (old @cube).kept() }
 
@@ -130,6 +132,16 @@ pub fn SubtotalMap.drop_measure(edit self, name: Str) fails Problem {
   claim terminates
 
   @cube.drop_measure(@measure_names.drop(name))
+}
+
+// Multiplies each amount of a measure by a fraction, and rounds it to the nearest whole number. A
+// half rounds away from zero. Sums then add up the rounded amounts, so one may differ from the old
+// sum times the fraction.
+pub fn SubtotalMap.scale(edit self, measure: Str, numerator: Int, denominator: Int) fails Problem {
+  found = @measure_names.find(measure)
+  if denominator <= 0 { fail Problem.denominator_not_positive(denominator) }
+  fraction = Fraction { numerator, denominator }
+  if not @cube.scale(found, fraction) { fail Problem.measure_out_of_range(measure) }
 }
 
 // Declares each member of a path, such as ["France", "North", "Lille"], that isn't declared yet. A

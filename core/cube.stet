@@ -3,6 +3,7 @@
 import ./bounds {
   details_are_plausible, holds_within, is_plausible, is_within, summary_is_plausible,
 }
+import ./fraction { Fraction }
 import ./grain {
   Filter, Grain, Level, covers, has_level, is_above, is_key, lift, member_at, reaches, refine,
   refine_to, suffices,
@@ -298,6 +299,35 @@ fn Cube.keys_with_only(self, measure: Measure) -> List<List<Id>> {
   }
 
   keys
+}
+
+// Scales each amount of a measure. Returns false, and changes nothing, if one wouldn't fit.
+pub fn Cube.scale(edit self, measure: Measure, fraction: Fraction) -> Bool {
+  require measure < @measure_count()
+
+  if fraction.numerator == fraction.denominator { return true }
+  sums = @scaled_sums(measure, fraction) else return false
+
+  // Rounded amounts needn't add up to their rounded sum, so a subtotal can't be scaled itself. Each
+  // is set aside until it's been added up again, from the best table that's already right.
+  stale = replace(edit @subtotals, [])
+  @details.set_sums(measure, sums)
+  for subtotal in take stale { @restore(subtotal, measure) }
+  true
+}
+
+// Returns each entry's scaled amount, with 0 for one that's missing, or none if one doesn't fit.
+fn Cube.scaled_sums(self, measure: Measure, fraction: Fraction) -> List<i128>? {
+  var sums = List<i128>()
+  for tally in @details.columns[measure] { sums.push(try fraction.times(Int(tally.sum))) }
+  sums
+}
+
+// Keeps a subtotal again, which is right in all but one measure's sums.
+fn Cube.restore(edit self, take subtotal: Totals, measure: Measure) {
+  sums = subtotal.sums_from(@hierarchies, @source(subtotal.grain, []), measure)
+  subtotal.set_sums(measure, sums)
+  @subtotals.push(subtotal)
 }
 
 // Returns the coarsest grain that tells apart the members of each of these levels.

@@ -232,6 +232,29 @@ internal fn Totals.drop_column(edit self, dropped: Measure) {
   @columns.remove(dropped)
 }
 
+// Adds up one measure of a finer table, and returns its sum for each of this table's rows. Unlike
+// `add_all`, it takes no longer if there are many other measures.
+internal fn Totals.sums_from(
+  self,
+  hierarchies: [Hierarchy],
+  finer: Totals,
+  measure: Measure,
+) -> List<i128> {
+  var sums = List<i128>.filled(@rows.size, 0), coarse = List<Id>()
+  for at, tally in finer.columns[measure] {
+    lift(hierarchies, finer.rows.key_at(at), finer.grain, @grain, edit coarse)
+    row = @rows.position(coarse) else panic("a group that has an entry has a row")
+    sums[row] += tally.sum
+  }
+
+  sums
+}
+
+// Replaces one measure's sum in each row, and leaves its counts alone.
+internal fn Totals.set_sums(edit self, measure: Measure, sums: [i128]) {
+  for at, edit tally in @columns[measure] { tally.sum = sums[at] }
+}
+
 // Lets one claim cover all the numbers of a row.
 pub type Part = entries | sum(Measure) | count(Measure)
 

@@ -19,6 +19,7 @@ test "each refusal says what was wrong" {
     (:measure_out_of_range("cost"), "the entry's amount of 'cost' wouldn't fit in 64 bits"),
     (:measure_in_use("units"), "there's already a measure named 'units'"),
     (:is_main_measure("revenue"), "the main measure 'revenue' can't be dropped"),
+    (:denominator_not_positive(-1), "the denominator -1 isn't positive"),
   ]
 
   for (problem, message) in problems { expect "{problem}" == message }
