@@ -160,6 +160,21 @@ pub fn Model.drop_measure(edit self, measure: Text) fails Problem {
   @measures.remove(at)
 }
 
+pub fn Model.scale(edit self, measure: Text, numerator: Int, denominator: Int) fails Problem {
+  @check_measures([measure])
+  if denominator <= 0 { fail :denominator_not_positive(denominator) }
+  var scaled = copy @entries
+  for edit entry in scaled {
+    product = i128(entry.amounts.get(measure) else continue) * numerator
+    whole = product.abs() / denominator
+    nearest = if product.abs() % denominator * 2 >= denominator { whole + 1 } else { whole }
+    amount = Int.of(nearest * product.sign()) else fail :measure_out_of_range(measure)
+    entry.amounts[measure] = amount
+  }
+
+  @entries = scaled
+}
+
 // The finest of these levels in each dimension, which is what identifies a table.
 fn Model.finest(self, levels: [Text]) -> List<Text> fails Problem {
   for level in levels { _ = @dimension_of(level) }

@@ -28,6 +28,19 @@ table Amount | value: Int {
   lowest     | Int.min_value()
 }
 
+// A numerator or a denominator. The even ones make halves.
+table Factor | value: Int {
+  zero       | 0
+  one        | 1
+  minus_one  | -1
+  two        | 2
+  three      | 3
+  minus_five | -5
+  ten        | 10
+  highest    | Int.max_value()
+  lowest     | Int.min_value()
+}
+
 data Condition { level: Pick, members: List<Name> }
 
 type Step =
@@ -49,6 +62,7 @@ type Step =
   | clear_entry(entry: Pick, measures: List<Pick>)
   | add_measure(Pick)
   | drop_measure(Pick)
+  | scale(measure: Pick, numerator: Factor, denominator: Factor)
 
 // The names of its members, dimensions, levels and measures are the first few `words`.
 type Pair { map: SubtotalMap, model: Model, words: List<Text> }
@@ -149,6 +163,11 @@ fn Pair.drop_measure(edit self, name: Text) {
   expect outcome(() => @map.drop_measure(name)) == outcome(() => @model.drop_measure(name))
 }
 
+fn Pair.scale(edit self, measure: Text, numerator: Int, denominator: Int) {
+  expect outcome(() => @map.scale(measure, numerator, denominator))
+    == outcome(() => @model.scale(measure, numerator, denominator))
+}
+
 fn Pair.remove(edit self, key: List<Text>) {
   expect outcome(() => @map.get_amounts(borrowed(key))) == outcome(() => @model.get_amounts(key))
   expect outcome(() => @map.get(borrowed(key))) == outcome(() => @model.get(key))
@@ -246,6 +265,9 @@ fn Pair.run(edit self, step: Step) {
     // With few names, a new measure often has the name of one that was dropped.
     :add_measure(pick) => @add_measure(@words[Int(pick) % 5])
     :drop_measure(pick) => @drop_measure(@measure(pick))
+    :scale(pick, numerator, denominator) => {
+      @scale(@measure(pick), numerator.value, denominator.value)
+    }
   }
 }
 
@@ -313,6 +335,33 @@ test "so does a map whose measures are edited, added and dropped" {
     pair.run(if rng.below(2) == 0 { random_step(edit rng) } else { random_measure_step(edit rng) })
     pair.compare()
   }
+}
+
+test "so does a map whose measures are scaled" {
+  shapes: List<Shape> = [[], [3], [2, 2], [3, 2, 1]]
+  seed = each(0..shapes.size)
+  var pair = Pair.new(shapes[seed], first_word: 3 * seed, measure_count: seed)
+  var rng = random.new(u64(seed))
+  for _ in 0..600 {
+    pair.run(match rng.below(4) {
+      0 => :scale(Pick(rng.below(256)), one_of(edit rng, Factor.all), one_of(edit rng, Factor.all))
+      1 => random_measure_step(edit rng)
+      else => random_step(edit rng)
+    })
+
+    pair.compare()
+  }
+}
+
+test "any amount is scaled by any fraction as the model scales it" (
+  amount: Int,
+  numerator: Int,
+  denominator: Int,
+) {
+  var pair = Pair.new([], first_word: 0)
+  pair.set([], amount)
+  pair.scale("amount", numerator, denominator)
+  pair.compare()
 }
 
 fn random_names(edit rng: random.Rng) -> Names {

@@ -70,19 +70,24 @@ test "each measure has the tallies of a map that holds it alone" {
   shops = sales.members("shop")
   days = sales.members("day")
   regions = sales.members("region")
-  for _ in 0..300 {
+  for _ in 0..340 {
     key: List<Str> = [shops[rng.below(shops.size)], days[rng.below(days.size)]]
     at = rng.below(measures.size)
     amount = rng.below(5) - 2
-    match rng.below(4) {
-      0 => {
+    match rng.below(9) {
+      0..=1 => {
         sales.clear_amounts(key, [measures[at]])
         alone[at].remove(key)
       }
-      1 => {
+      2..=3 => {
         region = regions[rng.below(regions.size)]
         sales.move("shop", key[0], to: region)
         for edit map in alone { map.move("shop", key[0], to: region) }
+      }
+      4 => {
+        denominator = 1 + rng.below(3)
+        sales.scale(measures[at], amount, denominator)
+        alone[at].scale("amount", amount, denominator)
       }
       else => {
         sales.add_amounts(key, [(measures[at], amount)])
