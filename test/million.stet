@@ -7,8 +7,10 @@ const day_count = 1000
 
 data Wrong { what: Text }
 
-fn timed<E>(title: Str, work: fn() fails E) fails E {
-  Console.print("{title.pad_end(48)}{duration_of(work)}")
+fn timed<E>(title: Str, work: fn() fails E) -> ignorable Duration fails E {
+  duration = duration_of(work)
+  Console.print("{title.pad_end(48)}{duration}")
+  duration
 }
 
 fn duration_of<E>(work: fn() fails E) -> Duration fails E {
@@ -68,6 +70,30 @@ fn check_skips_entries(sales: SubtotalMap) {
   }
 }
 
+fn check_scaling(sales: SubtotalMap, loading: Duration) {
+  var scaled = copy sales
+  timed("scale every entry", () => scaled.scale("amount", 103, 100))
+
+  // Each shop's amount was its number, and each country has a hundred shops.
+  var expected = List.filled(10, 0)
+  for shop in 0..shop_count { expected[shop / 100] += (shop * 103 + 50) / 100 * day_count }
+  for levels in [List<Str>(), ["month"], ["day"]] {
+    var found = List.filled(10, 0)
+    for row in scaled.query(["country"] + levels).rows {
+      found[row.labels[0][1..].to_int() else panic("a country has a number")] += Int(row.sum)
+    }
+
+    if found != expected {
+      fail Wrong { what: "the scaled totals by country and {levels}" }
+    }
+  }
+
+  scaling = quickest(() => scaled.scale("amount", 103, 100))
+  if scaling > loading {
+    fail Wrong { what: "scaling took {scaling}, and loading {loading}" }
+  }
+}
+
 fn main() {
   var sales = SubtotalMap.new([
     Dimension { name: "place", levels: ["country", "region", "shop"] },
@@ -84,13 +110,14 @@ fn main() {
   sales.keep(["country", "month"])
   sales.keep(["region"])
 
-  timed("set every entry", () => {
+  loading = timed("set every entry", () => {
     for day in days {
       for amount, shop in shops { sales.set([shop, day], amount) }
     }
   })
 
   check_skips_entries(sales)
+  check_scaling(sales, loading)
   timed("query 1,000 times from a subtotal", () => {
     for _ in 0..1000 { _ = sales.query(["country"]) }
   })
