@@ -223,6 +223,26 @@ spec fn SubtotalMap.has_added(
   }
 }
 
+// Each of the measure's amounts would still be in the range of an Int, once it's been rounded.
+spec fn SubtotalMap.has_room_to_scale(self, measure: Str, fraction: Fraction) -> Bool {
+  every ids: List<Id> {
+    if @amount(ids, measure) is some(amount) { fraction.fits(amount) }
+  }
+}
+
+// Each of the measure's amounts is scaled, and just those that were missing still are.
+spec fn SubtotalMap.has_scaled(
+  self,
+  before: SubtotalMap,
+  measure: Str,
+  fraction: Fraction,
+) -> Bool {
+  every ids: List<Id> {
+    @amount(ids, measure)
+      == if before.amount(ids, measure) is some(amount) { fraction.rounded(amount) } else { none }
+  }
+}
+
 // Every key but the one that these names spell has the amounts that it had.
 spec fn SubtotalMap.differs_only_at(self, before: SubtotalMap, key: [Str]) -> Bool {
   every ids: List<Id>, measure: Text {

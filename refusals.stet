@@ -57,3 +57,14 @@ spec fn SubtotalMap.blames_range(
     name == measure and not @has_room_to_add(key, name, amount)
   }
 }
+
+// Blames the measure if it's unknown, then the denominator, and otherwise the measure's range.
+spec fn SubtotalMap.blames_scale(self, problem: Problem, measure: Str, denominator: Int) -> Bool {
+  if not @measure_names.names.has(measure) {
+    problem is :unknown_measure(name) and name == measure
+  } else if denominator <= 0 {
+    problem is :denominator_not_positive(number) and number == denominator
+  } else {
+    problem is :measure_out_of_range(name) and name == measure
+  }
+}

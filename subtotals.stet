@@ -63,7 +63,7 @@ pub type SubtotalMap { names: Catalog, measure_names: Measures, cube: Cube }
   ] { identical(@cube.details, old @cube.details) }
   claim every pub method except [keep, discard] { @cube.kept() == (old @cube).kept() }
 
-  // Of the calls that change the map, only these two scan a table to add it up.
+  // Of the calls that change the map, only these two scan a table to add up all its measures.
   claim every pub method except [keep, move] { Totals.add_all never called }
 
 // Makes an empty map. Other calls name a level without its dimension, so no two levels may have the
@@ -138,6 +138,21 @@ pub fn SubtotalMap.drop_measure(edit self, name: Str) fails Problem {
 // half rounds away from zero. Sums then add up the rounded amounts, so one may differ from the old
 // sum times the fraction.
 pub fn SubtotalMap.scale(edit self, measure: Str, numerator: Int, denominator: Int) fails Problem {
+  claim succeeds
+    == (@measure_names.names.has(measure)
+      and denominator > 0
+      and (old self).has_room_to_scale(measure, Fraction { numerator, denominator }))
+  claim if fails problem { @blames_scale(problem, measure, denominator) }
+  claim if succeeds {
+    @has_scaled(old self, measure, Fraction { numerator, denominator })
+  }
+
+  claim @differs_only_in(old self, [measure])
+  claim identical(@cube.details.rows, old @cube.details.rows)
+  claim if numerator == denominator { identical(self, old self) }
+  claim never panics
+  claim terminates
+
   found = @measure_names.find(measure)
   if denominator <= 0 { fail Problem.denominator_not_positive(denominator) }
   fraction = Fraction { numerator, denominator }

@@ -12,8 +12,9 @@ import ./hierarchy { Hierarchy, Id }
 import ./summary {
   adding_keeps_sums, can_answer, dropping_keeps_sums, entries_stay_single, entry_part,
   groups_are_real, has_no_empty_entries, has_no_more_rows, has_occupied_groups, has_single_amounts,
-  has_single_entries, moves_only, moving_keeps_sums, rolls_up, rows_follow_entries,
-  shifting_keeps_sums, summarizes, widening_keeps_sums,
+  has_single_entries, moves_only, moving_keeps_sums, rolls_up, rows_are_ready, rows_follow_entries,
+  scaling_keeps_entries, scaling_keeps_the_rest, shifting_keeps_sums, summarizes,
+  summarizes_but_sums, widening_keeps_sums,
 }
 import ./totals { Change, Measure, Part, Sign, Tally, Totals, nothing }
 
@@ -304,6 +305,22 @@ fn Cube.keys_with_only(self, measure: Measure) -> List<List<Id>> {
 // Scales each amount of a measure. Returns false, and changes nothing, if one wouldn't fit.
 pub fn Cube.scale(edit self, measure: Measure, fraction: Fraction) -> Bool {
   require measure < @measure_count()
+  claim result == (old self).has_room_to_scale(measure, fraction)
+  claim if result {
+    every key: List<Id>, each: Measure {
+      before = (old @details).amount(key, each)
+      @details.amount(key, each)
+        == if each == measure and before is some(amount) {
+          fraction.rounded(amount)
+        } else {
+          before
+        }
+    }
+  }
+
+  claim if not result or fraction.numerator == fraction.denominator { identical(self, old self) }
+  claim identical(@hierarchies, old @hierarchies) and identical(@details.rows, old @details.rows)
+  claim never panics
 
   if fraction.numerator == fraction.denominator { return true }
   sums = @scaled_sums(measure, fraction) else return false
@@ -312,21 +329,81 @@ pub fn Cube.scale(edit self, measure: Measure, fraction: Fraction) -> Bool {
   // is set aside until it's been added up again, from the best table that's already right.
   stale = replace(edit @subtotals, [])
   @details.set_sums(measure, sums)
-  for subtotal in take stale { @restore(subtotal, measure) }
+  proof scaling_keeps_entries(old @details, @details, measure, fraction)
+  spec scaled = @details
+  prove every subtotal in stale {
+    summarizes_but_sums(subtotal, @details, @hierarchies, measure)
+  } by {
+    scaling_keeps_the_rest(subtotal, old @details, @details, @hierarchies, measure)
+  }
+
+  for at, subtotal in take stale {
+    invariant identical(@hierarchies, old @hierarchies) and identical(@details, scaled)
+    invariant @kept() == (old self).kept()[..at]
+
+    @restore(subtotal, measure)
+  }
+
   true
 }
 
 // Returns each entry's scaled amount, with 0 for one that's missing, or none if one doesn't fit.
 fn Cube.scaled_sums(self, measure: Measure, fraction: Fraction) -> List<i128>? {
+  proved require measure < @measure_count()
+  claim (result is not none) == @has_room_to_scale(measure, fraction)
+  claim if result is some(sums) {
+    sums.size == @details.rows.size and every at, sum in sums {
+      sum == fraction.rounded(@details.tally(@details.rows.key_at(at), measure).sum)
+    }
+  }
+
+  claim never panics
+
   var sums = List<i128>()
-  for tally in @details.columns[measure] { sums.push(try fraction.times(Int(tally.sum))) }
+  for at, tally in @details.columns[measure] {
+    invariant sums.size == at and every row, sum in sums {
+      amount = @details.tally(@details.rows.key_at(row), measure).sum
+      sum == fraction.rounded(amount) and fraction.fits(amount)
+    }
+
+    prove tally == @details.tally(@details.rows.key_at(at), measure)
+    prove tally.count == 0 or @details.amount(@details.rows.key_at(at), measure) == tally.sum
+    sums.push(try fraction.times(Int(tally.sum)))
+  }
+
   sums
 }
 
 // Keeps a subtotal again, which is right in all but one measure's sums.
 fn Cube.restore(edit self, take subtotal: Totals, measure: Measure) {
-  sums = subtotal.sums_from(@hierarchies, @source(subtotal.grain, []), measure)
+  proved require measure < @measure_count()
+  proved require summarizes_but_sums(subtotal, @details, @hierarchies, measure)
+  proved require subtotal.grain != @details.grain, not @kept().has(subtotal.grain)
+  claim identical(@hierarchies, old @hierarchies) and identical(@details, old @details)
+  claim @kept() == (old self).kept() + [old subtotal.grain]
+  claim never panics
+
+  source = @source(subtotal.grain, [])
+  proof details_are_plausible(@details)
+  proof if not identical(source, @details) {
+    groups_are_real(source, @details, @hierarchies, [])
+    summary_is_plausible(source, @details, @hierarchies, [])
+    rows_follow_entries(source, @details, @hierarchies, [])
+  }
+
+  prove every group: List<Id>, part: Part {
+    source.beneath(@hierarchies, subtotal.grain, [], group, part)
+      == @details.beneath(@hierarchies, subtotal.grain, [], group, part)
+  } by {
+    if not identical(source, @details) {
+      rolls_up(source, @details, @hierarchies, [], subtotal.grain, [], group, part)
+    }
+  }
+
+  proof rows_are_ready(subtotal, source, @hierarchies)
+  sums = subtotal.sums_from(@hierarchies, source, measure)
   subtotal.set_sums(measure, sums)
+  prove summarizes(subtotal, @details, @hierarchies, [])
   @subtotals.push(subtotal)
 }
 
@@ -356,6 +433,7 @@ pub fn Cube.member_at(self, group: [Id], grain: Grain, level: Level) -> Id {
 
 // Returns the stored table with the fewest rows that can answer a query. No subtotal has more rows
 // than the details, and of equal subtotals the first is chosen.
+// allow(slow-guard): Its `require` only loops over the dimensions and the filters.
 pub fn Cube.source(self, grain: Grain, filters: [Filter]) -> read Totals {
   require suffices(@details.grain, grain, filters)
   claim can_answer(result.grain, grain, filters)
@@ -580,6 +658,12 @@ fn shift(
 
 spec fn Cube.holds_another(self, key: [Id], measure: Measure) -> Bool {
   any other in 0..@measure_count() { other != measure and @details.amount(key, other) is not none }
+}
+
+pub spec fn Cube.has_room_to_scale(self, measure: Measure, fraction: Fraction) -> Bool {
+  every key: List<Id> {
+    if @details.amount(key, measure) is some(amount) { fraction.fits(amount) }
+  }
 }
 
 // The root isn't counted, since it's on no level.

@@ -5,6 +5,7 @@
 // but the proof in a program that imports it doesn't (test/importer.sh). That proof also gets lost
 // in the rules about single amounts, unless they and `Totals.tally` are `opaque`.
 
+import ./fraction { Fraction }
 import ./grain {
   Filter, Grain, Level, covers, falls_in, is_above, is_key, is_selected, lifted, member_over,
 }
@@ -25,6 +26,22 @@ pub spec fn summarizes(
     and totals.columns.size == details.columns.size
     and every group: List<Id>, part: Part {
       totals.held(group, part) == details.beneath(hierarchies, totals.grain, filters, group, part)
+    }
+}
+
+// The table summarizes all the entries, except that one measure's sums may be out of date.
+pub spec fn summarizes_but_sums(
+  totals: Totals,
+  details: Totals,
+  hierarchies: [Hierarchy],
+  stale: Measure,
+) -> Bool {
+  covers(details.grain, totals.grain)
+    and totals.columns.size == details.columns.size
+    and (every _, entries in totals.rows { entries > 0 })
+    and every group: List<Id>, part: Part {
+      part == :sum(stale)
+        or totals.held(group, part) == details.beneath(hierarchies, totals.grain, [], group, part)
     }
 }
 
@@ -378,6 +395,60 @@ spec fn part_before(part: Part, dropped: Measure) -> Part {
     :entries => part
     :sum(measure) => :sum(Measure.of(measure + Int(measure >= dropped)) else measure)
     :count(measure) => :count(Measure.of(measure + Int(measure >= dropped)) else measure)
+  }
+}
+
+// Scaling a measure's sums leaves a table of detailed entries, which holds the same measures.
+pub proof fn scaling_keeps_entries(
+  before: Totals,
+  after: Totals,
+  scaled: Measure,
+  fraction: Fraction,
+) {
+  require has_single_amounts(before), has_no_empty_entries(before)
+  require after.differs_only_in_sums(before, scaled)
+  require every key: List<Id> {
+    if before.amount(key, scaled) is some(amount) {
+      fraction.fits(amount) and after.tally(key, scaled).sum == fraction.rounded(amount)
+    } else {
+      after.tally(key, scaled).sum == 0
+    }
+  }
+
+  claim has_single_amounts(after) and has_no_empty_entries(after)
+}
+
+// Changing one measure's amounts puts nothing out of date but that measure's sums.
+pub proof fn scaling_keeps_the_rest(
+  totals: Totals,
+  before: Totals,
+  after: Totals,
+  hierarchies: [Hierarchy],
+  scaled: Measure,
+) {
+  require has_single_entries(before), summarizes(totals, before, hierarchies, [])
+  require after.differs_only_in_sums(before, scaled)
+  claim summarizes_but_sums(totals, after, hierarchies, scaled)
+
+  rows_follow_entries(totals, before, hierarchies, [])
+  prove every group: List<Id>, part: Part {
+    if part != :sum(scaled) {
+      totals.held(group, part) == after.beneath(hierarchies, totals.grain, [], group, part)
+    }
+  } by {
+    prove every key: List<Id> { after.held(key, part) == before.held(key, part) }
+  }
+}
+
+// A table that counts the entries of a finer one has a row for each of them to be added to.
+pub proof fn rows_are_ready(totals: Totals, finer: Totals, hierarchies: [Hierarchy]) {
+  require every _, entries in finer.rows { entries > 0 }
+  require every group: List<Id> {
+    totals.held(group, :entries) == finer.beneath(hierarchies, totals.grain, [], group, :entries)
+  }
+
+  claim every key, _ in finer.rows {
+    totals.rows.has(lifted(hierarchies, key, finer.grain, totals.grain))
   }
 }
 

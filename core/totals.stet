@@ -1,7 +1,7 @@
 // A table of totals by group. The detailed entries are one too, with an entry in each group.
 
 import ./bounds { holds_within, is_plausible, is_within, max_entries, scan_is_within }
-import ./grain { Filter, Grain, covers, falls_in, is_key, lift, passes, reaches }
+import ./grain { Filter, Grain, covers, falls_in, is_key, lift, lifted, passes, reaches }
 import ./hierarchy { Depth, Hierarchy, Id }
 
 // A measure's position among the map's measures.
@@ -240,10 +240,37 @@ internal fn Totals.sums_from(
   finer: Totals,
   measure: Measure,
 ) -> List<i128> {
+  proved require finer.has_real_groups(hierarchies), covers(finer.grain, @grain)
+  proved require measure < finer.columns.size, is_plausible(finer)
+  proved require every key, _ in finer.rows {
+    @rows.has(lifted(hierarchies, key, finer.grain, @grain))
+  }
+
+  claim result.size == @rows.size and every group: List<Id> {
+    if @rows.position(group) is some(row) {
+      result[row] == finer.beneath(hierarchies, @grain, [], group, :sum(measure))
+    }
+  }
+
+  claim never panics
+
   var sums = List<i128>.filled(@rows.size, 0), coarse = List<Id>()
   for at, tally in finer.columns[measure] {
+    invariant sums.size == @rows.size
+    invariant every group: List<Id> {
+      if @rows.position(group) is some(row) {
+        sums[row] == finer.rows.entry_list()[..at]
+          .sum(each => finer.share(each.key, hierarchies, @grain, [], group, :sum(measure)))
+      }
+    }
+
     lift(hierarchies, finer.rows.key_at(at), finer.grain, @grain, edit coarse)
     row = @rows.position(coarse) else panic("a group that has an entry has a row")
+    prove tally.sum == finer.held(finer.rows.key_at(at), :sum(measure))
+    prove fits(sums[row] + tally.sum, :sum(measure)) by {
+      scan_is_within(finer, at, hierarchies, @grain, [], coarse, :sum(measure))
+    }
+
     sums[row] += tally.sum
   }
 
@@ -252,6 +279,15 @@ internal fn Totals.sums_from(
 
 // Replaces one measure's sum in each row, and leaves its counts alone.
 internal fn Totals.set_sums(edit self, measure: Measure, sums: [i128]) {
+  proved require measure < @columns.size, sums.size == @rows.size
+  proved require every _, entries in @rows { entries > 0 }
+  claim @differs_only_in_sums(old self, measure)
+  claim every group: List<Id> {
+    @tally(group, measure).sum == if @rows.position(group) is some(at) { sums[at] } else { 0 }
+  }
+
+  claim never panics
+
   for at, edit tally in @columns[measure] { tally.sum = sums[at] }
 }
 
@@ -363,6 +399,17 @@ pub spec fn Totals.has_dropped(self, before: Totals, dropped: Measure) -> Bool {
     and @columns.size == before.columns.size - 1
     and every group: List<Id>, measure: Measure {
       @tally(group, measure) == before.tally(group, measure + Int(measure >= dropped))
+    }
+}
+
+// The table is as it was, but for one measure's sums.
+pub spec fn Totals.differs_only_in_sums(self, before: Totals, changed: Measure) -> Bool {
+  @grain == before.grain
+    and identical(@rows, before.rows)
+    and @columns.size == before.columns.size
+    and every group: List<Id>, measure: Measure {
+      @tally(group, measure).count == before.tally(group, measure).count
+        and (measure == changed or @tally(group, measure) == before.tally(group, measure))
     }
 }
 

@@ -67,6 +67,7 @@ fn count_costs(edit sales: SubtotalMap, key: [Str]) -> Int? {
   sales.add_measure("cost")
   sales.set_amounts(key, [("cost", 1)])
   sales.add_amounts(key, [("amount", 1), ("cost", 1)])
+  sales.scale("cost", 103, 100)
   sales.clear_amounts(key, ["amount"])
   _ = (sales.measures(), sales.get_amounts(key))
   answer = sales.query([])
