@@ -330,7 +330,6 @@ pub fn Cube.scale(edit self, measure: Measure, fraction: Fraction) -> Bool {
   stale = replace(edit @subtotals, [])
   @details.set_sums(measure, sums)
   proof scaling_keeps_entries(old @details, @details, measure, fraction)
-  spec scaled = @details
   prove every subtotal in stale {
     summarizes_but_sums(subtotal, @details, @hierarchies, measure)
   } by {
@@ -338,7 +337,6 @@ pub fn Cube.scale(edit self, measure: Measure, fraction: Fraction) -> Bool {
   }
 
   for at, subtotal in take stale {
-    invariant identical(@hierarchies, old @hierarchies) and identical(@details, scaled)
     invariant @kept() == (old self).kept()[..at]
 
     @restore(subtotal, measure)
@@ -367,7 +365,6 @@ fn Cube.scaled_sums(self, measure: Measure, fraction: Fraction) -> List<i128>? {
     }
 
     prove tally == @details.tally(@details.rows.key_at(at), measure)
-    prove tally.count == 0 or @details.amount(@details.rows.key_at(at), measure) == tally.sum
     sums.push(try fraction.times(Int(tally.sum)))
   }
 

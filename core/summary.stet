@@ -435,8 +435,6 @@ pub proof fn scaling_keeps_the_rest(
     if part != :sum(scaled) {
       totals.held(group, part) == after.beneath(hierarchies, totals.grain, [], group, part)
     }
-  } by {
-    prove every key: List<Id> { after.held(key, part) == before.held(key, part) }
   }
 }
 
