@@ -59,6 +59,7 @@ fn main() {
 | `measures()` | Lists the measures, in the order that they were declared. |
 | `add_measure(name)` | Adds a last measure, which has no amounts. |
 | `drop_measure(name)` | Drops any measure but the main one, with its amounts and the entries that held nothing else. |
+| `scale(measure, numerator, denominator)` | Multiplies each of a measure's amounts by a fraction, and rounds it to the nearest whole number. A half rounds away from zero. |
 | `add_members(dimension, path)` | Declares the members of a path that are new. The path starts at the coarsest level. |
 | `move(level, member, to)` | Puts a member under a new parent, along with all its amounts. |
 | `members(level)`, `parent(level, member)` | Read the hierarchy. |
@@ -77,6 +78,10 @@ fn main() {
   and not "January".
 - No two measures may share a name, but one may have the name of a level or a member.
 - An edit has to name at least one measure, and none twice. It's made whole, or refused whole.
+- `scale("budget", 103, 100)` raises a budget by 3%. The denominator has to be positive, and each
+  rounded amount has to fit in an Int. A missing amount stays missing.
+- After `scale`, a sum adds up the rounded amounts, so it may not be the old sum times the fraction.
+  At 103/100, 50 and 50 become 52 and 52, and their sum is 104, not 103.
 - A dimension that `keep` or `query` doesn't mention is totaled as a whole.
 - An answer has `rows`, sorted by their labels, and the `source` table that they came from. A row
   has `labels`, the main measure's `sum` and its number of `entries`. `answer.sum_of(labels)` looks
@@ -94,6 +99,10 @@ An edit updates one row of each stored table, in every measure. A query reads ev
 that it uses, even if it has a filter. Each measure takes 24 bytes in each row of each table, even
 where it's missing. `add_measure` makes that room, and `drop_measure` looks at every entry.
 
+`scale` reads each entry's amount of its measure. Then it adds that measure up again for each
+subtotal, from the best table that was kept before it, or else from the entries. Other measures cost
+it nothing, but each subtotal takes time, even one that was kept after the entries were loaded.
+
 A move makes one query for the member's amounts, in enough detail for every subtotal that's by a
 level above the member. It does so even if the member has no entries, or its totals end up where
 they were. So if you move shops often, keep one table that's by shop and by those subtotals' other
@@ -109,6 +118,7 @@ The map has one measure.
 | A query from a table of 100 rows | 5 µs |
 | A query or a move that reads all the entries | 15 ms |
 | A move that reads a table of 34,000 rows | 0.4 ms |
+| Scaling every entry | 60 ms |
 | A query that returns a million rows | 1 s |
 
 With three measures on each of those keys, one map loads in about 0.6 s and takes 140 MB. Three maps
@@ -118,14 +128,14 @@ take 1.5 s and 290 MB (test/three_measures.stet).
 
 These are proved of the calls above, for any dimensions, measures and names. The first two are
 claimed in core/cube.stet and the rest in subtotals.stet and answer.stet, in words that
-meaning.stet, refusals.stet and measures.stet define.
+meaning.stet, refusals.stet, measures.stet and core/fraction.stet define.
 - After any call, every subtotal has the number of the entries beneath it, and for every measure
   their sum and how many of them hold it.
 - There's an entry under a key exactly when it has an amount of some measure.
 - Each row of an answer has those same numbers, of the entries that pass the filters and are beneath
   its labels. A group has a row exactly when it has such an entry, even if its sums are zero.
 - Measures never mix. A measure's sums and counts come from its own amounts alone, and no call that
-  sets, adds to, clears, adds or drops other measures changes those.
+  sets, adds to, clears, scales, adds or drops other measures changes those.
 - Rows are sorted by their labels, and no two have the same ones. `sum_of` and `tally_of` find each
   and no other.
 - A query scans one stored table, and names that one as its source. Of the tables that can answer
@@ -134,6 +144,9 @@ meaning.stet, refusals.stet and measures.stet define.
   above says, and leave the other entries alone.
 - `add_measure` puts its measure last, with no amounts. `drop_measure` drops just the one that it's
   given, and keeps the others in order. No other call changes the measures.
+- `scale` makes each of its measure's amounts the exact product, rounded as the table above says.
+  The same keys hold that measure as before, and no entry comes or goes, so no count changes. With a
+  fraction that equals 1, it changes nothing.
 - `add_members` declares its path, and adds or moves no other member. `move` gives the member its
   new parent, and changes no other parent. Neither changes an entry.
 - `keep` and `discard` add or drop just the table that they're given. No other call changes which
@@ -149,9 +162,9 @@ meaning.stet, refusals.stet and measures.stet define.
 The proofs stop at these points.
 - They assume that memory doesn't run out. That includes filling one of Stet's Maps or Sets, which
   hold 2^32 - 1 entries or members.
-- They say nothing about time. The claims on what a call scans are about `Totals.add_all`, the one
-  function that adds up a table. They don't notice a scan that's written some other way, as the one
-  in `drop_measure` is.
+- They say nothing about time. The claims on what a call scans are about `Totals.add_all`, which adds
+  up all of a table's measures. They don't notice a scan that's written some other way, as those in
+  `drop_measure` and `scale` are.
 - A call that's added later has to keep the subtotals right, and not panic (proofs/no_panics.stet).
   If it's a method, it also has to change nothing if it's refused. It needs claims of its own for
   the rest, including that it comes to an end.
@@ -165,7 +178,8 @@ The proofs stop at these points.
   quarters of their memory (test/three_measures.stet).
 - Which table a move reads, and how long calls take. On a million entries, test/million.stet fails
   if an `add`, or a query, a `keep` or a move that a small table can serve, takes a twentieth as
-  long as a scan. The times in the table above aren't checked.
+  long as a scan. It also fails if scaling them takes longer than loading them did. The times in the
+  table above aren't checked.
 - That a program which adds the package can run the examples above, and prove claims of its own that
   rest on the package's, including `claim never panics` (test/importer.sh). The stricter line
   `must not panic` is refused in a program that edits or queries a map.
