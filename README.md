@@ -126,48 +126,47 @@ take 1.5 s and 290 MB (test/three_measures.stet).
 
 ## What's proved
 
-These are proved of the calls above, for any dimensions, measures and names. The first two are
-claimed in core/cube.stet and the rest in subtotals.stet and answer.stet, in words that
-meaning.stet, refusals.stet, measures.stet and core/fraction.stet define.
-- After any call, every subtotal has the number of the entries beneath it, and for every measure
-  their sum and how many of them hold it.
+These are proved of the calls above, for any dimensions, measures and names.
+- After any call, every subtotal matches the entries beneath it. It has the right number of entries,
+  and the right sum and count for each measure.
 - There's an entry under a key exactly when it has an amount of some measure.
-- Each row of an answer has those same numbers, of the entries that pass the filters and are beneath
-  its labels. A group has a row exactly when it has such an entry, even if its sums are zero.
-- Measures never mix. A measure's sums and counts come from its own amounts alone, and no call that
-  sets, adds to, clears, scales, adds or drops other measures changes those.
-- Rows are sorted by their labels, and no two have the same ones. `sum_of` and `tally_of` find each
-  and no other.
-- A query scans one stored table, and names that one as its source. Of the tables that can answer
-  it, that's the first in `tables()` with the fewest rows.
-- `set`, `add`, `remove` and the three edits of named measures do to their entry what the table
-  above says, and leave the other entries alone.
+- Each row of an answer matches the entries that are beneath its labels and pass the filters. A
+  group has a row exactly when it has such an entry, even if its sums are zero.
+- Measures never mix. A measure's sums and counts come from its own amounts alone, and changing,
+  adding or dropping another measure leaves them as they were.
+- Rows are sorted by their labels, and no two have the same ones. `sum_of` and `tally_of` find the
+  row that has the given labels, or return none if there isn't one.
+- A query picks the table with the fewest rows that can answer it, and names it as its source. In a
+  tie, it picks the first in `tables()`. `keep` picks the table that it adds up in the same way.
+- `set`, `add`, `remove`, `set_amounts`, `add_amounts` and `clear_amounts` do to their entry what
+  "The calls" says, and leave the other entries alone.
 - `add_measure` puts its measure last, with no amounts. `drop_measure` drops just the one that it's
   given, and keeps the others in order. No other call changes the measures.
-- `scale` makes each of its measure's amounts the exact product, rounded as the table above says.
-  The same keys hold that measure as before, and no entry comes or goes, so no count changes. With a
-  fraction that equals 1, it changes nothing.
+- `scale` multiplies each amount exactly, and rounds it to the nearest whole number, with a half
+  going away from zero. A missing amount stays missing, and no count changes. With a fraction that
+  equals 1, it changes nothing.
 - `add_members` declares its path, and adds or moves no other member. `move` gives the member its
   new parent, and changes no other parent. Neither changes an entry.
 - `keep` and `discard` add or drop just the table that they're given. No other call changes which
   tables are kept.
-- `keep` scans no table but the one that a query by its levels would. Edits of an entry,
-  `add_members` and `discard` scan none.
 - `get`, `get_amounts`, `entry_count`, `measures`, `members`, `parent` and `tables` report what the
   map holds.
 - A call is refused exactly when one of the reasons in problem.stet applies, and then it changes
-  nothing. Its `Problem` names something that's wrong with the first argument that's wrong.
+  nothing. If several arguments are wrong, its `Problem` is about the first.
 - Every call returns or is refused. None panics or loops forever, and no sum overflows.
 
 The proofs stop at these points.
-- They assume that memory doesn't run out. That includes filling one of Stet's Maps or Sets, which
-  hold 2^32 - 1 entries or members.
-- They say nothing about time. The claims on what a call scans are about `Totals.add_all`, which adds
-  up all of a table's measures. They don't notice a scan that's written some other way, as those in
-  `drop_measure` and `scale` are.
-- A call that's added later has to keep the subtotals right, and not panic (proofs/no_panics.stet).
-  If it's a method, it also has to change nothing if it's refused. It needs claims of its own for
-  the rest, including that it comes to an end.
+- They assume that memory doesn't run out, and that a map has fewer than 2^32 entries, and fewer
+  than 2^32 members on each level.
+- They say nothing about time. A query or a `keep` should read only the table that it picks, and an
+  edit of an entry, `add_members` or `discard` should scan none. That's proved only of the package's
+  usual way to scan, `Totals.add_all`. A scan that's written another way would go unnoticed.
+- A call that's added to the package later has to keep the subtotals right, and not panic
+  (proofs/no_panics.stet). If it's a method, it also has to change nothing if it's refused. It needs
+  claims of its own for the rest, including that it comes to an end.
+
+The first two rules are claimed in core/cube.stet, and the rest in subtotals.stet and answer.stet.
+Their terms are defined in meaning.stet, refusals.stet, measures.stet and core/fraction.stet.
 
 ## What's only tested
 
@@ -178,8 +177,9 @@ The proofs stop at these points.
   quarters of their memory (test/three_measures.stet).
 - Which table a move reads, and how long calls take. On a million entries, test/million.stet fails
   if an `add`, or a query, a `keep` or a move that a small table can serve, takes a twentieth as
-  long as a scan. It also fails if scaling them takes longer than loading them did. The times in the
-  table above aren't checked.
+  long as a scan. It also fails if scaling them takes longer than loading them did, with two
+  subtotals kept from the start. With many kept after loading, scaling can be the slower. The times
+  in the table above aren't checked.
 - That a program which adds the package can run the examples above, and prove claims of its own that
   rest on the package's, including `claim never panics` (test/importer.sh). The stricter line
   `must not panic` is refused in a program that edits or queries a map.
