@@ -10,6 +10,19 @@ pub fn processor_time() -> Duration {
   1us * (user + system)
 }
 
+// A busy machine slows some calls, but not the quickest of several.
+pub fn quickest<E>(tries: Int, work: fn() fails E) -> Duration fails E {
+  var least = duration_of(work)
+  for _ in 1..tries { least = min(least, duration_of(work)) }
+  least
+}
+
+fn duration_of<E>(work: fn() fails E) -> Duration fails E {
+  start = Clock.monotonic()
+  work()
+  Clock.monotonic() - start
+}
+
 pub fn check_time(title: Str, duration: Duration, limit: Duration) {
   Console.print("{title.pad_end(56)}{duration}")
   if duration > limit {
