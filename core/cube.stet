@@ -9,6 +9,7 @@ import ./grain {
   refine_to, suffices,
 }
 import ./hierarchy { Hierarchy, Id }
+import ./keys { Keys }
 import ./summary {
   adding_keeps_sums, can_answer, dropping_keeps_sums, entries_stay_single, entry_part,
   groups_are_real, has_no_empty_entries, has_no_more_rows, has_occupied_groups, has_single_amounts,
@@ -17,6 +18,9 @@ import ./summary {
   summarizes_but_sums, widening_keeps_sums,
 }
 import ./totals { Change, Measure, Part, Sign, Tally, Totals, nothing }
+
+// Looking up a key can take as long as it takes a scan to pass over this many rows.
+const rows_per_lookup = 32
 
 pub type Cube {
   pub readonly hierarchies: List<Hierarchy>,
@@ -550,7 +554,7 @@ pub fn Cube.move(edit self, level: Level, member: Id, parent: Id) {
 
   if @parent(level, member) == parent { return }
   filter = Filter { level, members: Set.of([member]) }
-  moved = @amounts_to_shift(filter)
+  moved = @amounts_to_shift(filter, member)
   prove every subtotal in @subtotals { holds_within(subtotal, 1) } by {
     summary_is_plausible(subtotal, @details, @hierarchies, [])
   }
@@ -580,9 +584,8 @@ pub fn Cube.move(edit self, level: Level, member: Id, parent: Id) {
 }
 
 // Totals what's beneath the member that a filter names, finely enough for each subtotal that its
-// move changes. This is a query like any other, so it only reads the details if no subtotal will
-// do.
-fn Cube.amounts_to_shift(self, filter: Filter) -> Totals {
+// move changes.
+fn Cube.amounts_to_shift(self, filter: Filter, member: Id) -> Totals {
   proved require reaches(@details.grain, filter.level)
   claim never panics
   claim result.has_real_groups(@hierarchies) and is_plausible(result)
@@ -611,13 +614,26 @@ fn Cube.amounts_to_shift(self, filter: Filter) -> Totals {
     if is_above(subtotal.grain, level) { refine_to(edit needed, subtotal.grain) }
   }
 
-  (moved, _) = @query(needed, [filter])
+  moved = @totals_beneath(needed, filter, member)
   proof {
     details_are_plausible(@details)
     summary_is_plausible(moved, @details, @hierarchies, [filter])
   }
 
   moved
+}
+
+// Gives what a query for one member would, from the same table. If the keys that the member could
+// have there are far fewer than the table's rows, it looks those up instead of reading every row.
+fn Cube.totals_beneath(self, grain: Grain, filter: Filter, member: Id) -> Totals {
+  source = @source(grain, [filter])
+  most = source.rows.size / rows_per_lookup
+  keys = Keys.of_member(@hierarchies, source.grain, filter.level, member, most)
+    else return @query(grain, [filter]).0
+
+  var totals = Totals.new(grain, @measure_count())
+  totals.add_keys(@hierarchies, source, keys)
+  totals
 }
 
 fn shift(

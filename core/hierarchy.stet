@@ -28,6 +28,12 @@ pub fn Hierarchy.has(self, depth: Depth, member: Id) -> Bool {
   depth < @parents.size and member < @parents[depth].size
 }
 
+pub fn Hierarchy.member_count(self, depth: Depth) -> Size {
+  require depth < @parents.size
+
+  @parents[depth].size
+}
+
 pub fn Hierarchy.parent(self, depth: Depth, member: Id) -> Id {
   require @has(depth, member)
 

@@ -3,6 +3,7 @@
 import ./bounds { holds_within, is_plausible, is_within, max_entries, scan_is_within }
 import ./grain { Filter, Grain, covers, falls_in, is_key, lift, lifted, passes, reaches }
 import ./hierarchy { Depth, Hierarchy, Id }
+import ./keys { Keys }
 
 // A measure's position among the map's measures.
 pub type Measure = Size
@@ -185,6 +186,20 @@ internal fn Totals.add_all(
 
       @add(coarse, change)
     }
+  }
+}
+
+// Adds each row of a finer table that has one of these keys to the group that holds it. It looks
+// the keys up, and reads no other row.
+internal fn Totals.add_keys(edit self, hierarchies: [Hierarchy], finer: Totals, keys: Keys) {
+  var key = List<Id>(), coarse = List<Id>()
+  var change = Change { entries: 0, tallies: List.filled(@columns.size, nothing) }
+  for number in 0..keys.count {
+    keys.write(number, edit key)
+    at = finer.rows.position(key) else continue
+    lift(hierarchies, key, finer.grain, @grain, edit coarse)
+    finer.read_row(at, :plus, edit change)
+    @add(coarse, change)
   }
 }
 

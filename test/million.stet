@@ -127,12 +127,12 @@ fn main() {
   })
 
   timed("query every entry", () => { _ = sales.query(["shop", "day"]) })
-  timed("move 100 shops, reading the entries", () => {
+  timed("move 100 shops, from the entries", () => {
     for shop in shops[..100] { sales.move("shop", shop, to: "r50") }
   })
 
   timed("keep shop and month", () => { sales.keep(["shop", "month"]) })
-  timed("move 100 shops, reading that subtotal", () => {
+  timed("move 100 shops, from that subtotal", () => {
     for shop in shops[100..200] { sales.move("shop", shop, to: "r60") }
   })
 

@@ -109,7 +109,7 @@ fn main() {
     for_each_key(key => sales.add_amounts(key, [("cost", 1), ("units", 1)]))
   })
 
-  timed("move 10 shops, reading the entries", () => {
+  timed("move 10 shops, from the entries", () => {
     for shop in shops[..10] { sales.move("shop", shop, to: "r50") }
   })
 

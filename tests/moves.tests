@@ -1,5 +1,5 @@
 import subtotals { Filter }
-import ./shops { empty_sales, sample_sales, sums }
+import ./shops { empty_budgets, empty_sales, sample_sales, sums, tallies }
 
 test "a shop takes its amounts to its new region and country" {
   var sales = sample_sales()
@@ -42,6 +42,25 @@ test "moving to the same parent, or with no entries, changes no total" {
   sales.move("shop", "Metz", to: "South")
   expect sums(sales.query(["region"])) == ["Flanders=32", "North=7", "South=24"]
   expect sales.parent("shop", "Metz") == "South"
+}
+
+test "a move takes what a shop holds now, after an entry was set again or a measure dropped" {
+  var sales = empty_budgets()
+  sales.keep(["country", "day"])
+  sales.set_amounts(["Lille", "Jan 4"], [("revenue", 120), ("budget", 200)])
+  sales.set_amounts(["Lille", "Jan 5"], [("revenue", -120)])
+  sales.set_amounts(["Lille", "Feb 1"], [("budget", 50)])
+  sales.set_amounts(["Paris", "Jan 4"], [("revenue", 70)])
+  sales.remove(["Lille", "Jan 4"])
+  sales.set_amounts(["Lille", "Jan 4"], [("revenue", 120)])
+  sales.move("shop", "Lille", to: "Belgium")
+  expect tallies(sales.query(["country"]))
+    == ["Belgium (3): 0 over 2, 50 over 1", "France (1): 70 over 1, 0 over 0"]
+
+  sales.drop_measure("budget")
+  sales.move("shop", "Lille", to: "France")
+  expect tallies(sales.query(["country"])) == ["France (3): 70 over 3"]
+  expect sales.tables()[0].row_count == 2
 }
 
 test "a new parent has to be on the level just above" {

@@ -353,6 +353,37 @@ test "so does a map whose measures are scaled" {
   }
 }
 
+// A move only looks its member's rows up in a table that's much larger than the runs above make.
+test "so does a map whose members move among a crowd" {
+  cases: List<(Shape, Int)> = [([3], 0), ([2, 2], 0), ([2, 3], 1), ([1, 2, 2], 1)]
+  seed = each(0..cases.size)
+  (shape, crowded) = cases[seed]
+  var pair = Pair.new(shape, first_word: 0, measure_count: seed)
+  var rng = random.new(u64(seed))
+  dimension = copy pair.model.dimensions[crowded]
+  levels = dimension.levels
+  for member in 0..300 {
+    pair.declare(dimension.name, pair.spelled(List.filled(levels.size - 1, :a)) + ["m{member}"])
+    var key = pair.spelled(List.filled_by(shape.size, _ => one_of(edit rng, [Name.a, :b])))
+    key[crowded] = "m{member}"
+    pair.set(key, member)
+  }
+
+  pair.keep([levels[0]])
+  for _ in 0..20 {
+    for _ in 0..10 {
+      pair.run(random_step(edit rng))
+      pair.run(random_measure_step(edit rng))
+    }
+
+    for member in Name.all {
+      pair.move(levels[levels.size - 1], pair.spell(member), pair.spell(one_of(edit rng, Name.all)))
+    }
+
+    pair.compare()
+  }
+}
+
 test "any amount is scaled by any fraction as the model scales it" (
   amount: Int,
   numerator: Int,

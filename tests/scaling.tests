@@ -1,26 +1,13 @@
 // Scaling a measure by a fraction.
 
-import subtotals { Dimension, SubtotalMap, Tally }
-import ./shops { tallies }
+import subtotals { SubtotalMap, Tally }
+import ./shops { empty_budgets, tallies }
 
 const highest = Int.max_value()
 const lowest = Int.min_value()
 
 fn budgets() -> SubtotalMap {
-  var sales = SubtotalMap.new(
-    [
-      Dimension { name: "place", levels: ["country", "shop"] },
-      Dimension { name: "time", levels: ["month", "day"] },
-    ],
-    measures: ["revenue", "budget"],
-  )
-
-  sales.add_members("place", ["France", "Lille"])
-  sales.add_members("place", ["France", "Paris"])
-  sales.add_members("place", ["Belgium", "Ghent"])
-  sales.add_members("time", ["January", "Jan 4"])
-  sales.add_members("time", ["January", "Jan 5"])
-  sales.add_members("time", ["February", "Feb 1"])
+  var sales = empty_budgets()
   sales.keep(["country", "month"])
   sales.set_amounts(["Lille", "Jan 4"], [("revenue", 120), ("budget", 200)])
   sales.set_amounts(["Lille", "Jan 5"], [("revenue", -120)])

@@ -56,6 +56,25 @@ pub fn dashboard() -> SubtotalMap {
   sales
 }
 
+// Has revenue and budget, three shops and three days, and no entries.
+pub fn empty_budgets() -> SubtotalMap {
+  var sales = SubtotalMap.new(
+    [
+      Dimension { name: "place", levels: ["country", "shop"] },
+      Dimension { name: "time", levels: ["month", "day"] },
+    ],
+    measures: ["revenue", "budget"],
+  )
+
+  sales.add_members("place", ["France", "Lille"])
+  sales.add_members("place", ["France", "Paris"])
+  sales.add_members("place", ["Belgium", "Ghent"])
+  sales.add_members("time", ["January", "Jan 4"])
+  sales.add_members("time", ["January", "Jan 5"])
+  sales.add_members("time", ["February", "Feb 1"])
+  sales
+}
+
 // Writes each row as in "France/Jan=15".
 pub fn sums(answer: Answer) -> List<Text> {
   answer.rows.map(row => "{row.labels.join("/")}={row.sum}")
