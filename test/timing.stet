@@ -17,10 +17,10 @@ pub fn quickest<E>(tries: Int, work: fn() fails E) -> Duration fails E {
   least
 }
 
-fn duration_of<E>(work: fn() fails E) -> Duration fails E {
-  start = Clock.monotonic()
+pub fn duration_of<E>(work: fn() fails E) -> Duration fails E {
+  start = processor_time()
   work()
-  Clock.monotonic() - start
+  processor_time() - start
 }
 
 pub fn check_time(title: Str, duration: Duration, limit: Duration) {
