@@ -329,23 +329,16 @@ pub fn Cube.scale(edit self, measure: Measure, fraction: Fraction) -> Bool {
   if fraction.numerator == fraction.denominator { return true }
   sums = @scaled_sums(measure, fraction) else return false
 
-  // Rounded amounts needn't add up to their rounded sum, so a subtotal can't be scaled itself. Each
-  // is set aside until it's been added up again, from the best table that's already right.
-  stale = replace(edit @subtotals, [])
+  // Rounded amounts needn't add up to their rounded sum, so a subtotal can't be scaled itself.
   @details.set_sums(measure, sums)
   proof scaling_keeps_entries(old @details, @details, measure, fraction)
-  prove every subtotal in stale {
+  prove every subtotal in @subtotals {
     summarizes_but_sums(subtotal, @details, @hierarchies, measure)
   } by {
     scaling_keeps_the_rest(subtotal, old @details, @details, @hierarchies, measure)
   }
 
-  for at, subtotal in take stale {
-    invariant @kept() == (old self).kept()[..at]
-
-    @restore(subtotal, measure)
-  }
-
+  add_up_again(edit @subtotals, @details, @hierarchies, measure)
   true
 }
 
@@ -375,37 +368,30 @@ fn Cube.scaled_sums(self, measure: Measure, fraction: Fraction) -> List<i128>? {
   sums
 }
 
-// Keeps a subtotal again, which is right in all but one measure's sums.
-fn Cube.restore(edit self, take subtotal: Totals, measure: Measure) {
-  proved require measure < @measure_count()
-  proved require summarizes_but_sums(subtotal, @details, @hierarchies, measure)
-  proved require subtotal.grain != @details.grain, not @kept().has(subtotal.grain)
-  claim identical(@hierarchies, old @hierarchies) and identical(@details, old @details)
-  claim @kept() == (old self).kept() + [old subtotal.grain]
-  claim never panics
+// Puts one measure's sums right in each subtotal, from the smallest table that's finer than it.
+fn add_up_again(
+  edit subtotals: [Totals],
+  details: Totals,
+  hierarchies: [Hierarchy],
+  measure: Measure,
+) {
+  order = finest_first(subtotals)
+  for done, at in order {
+    smallest = order[..done]
+      .filter(other => covers(subtotals[other].grain, subtotals[at].grain))
+      .min_by(other => subtotals[other].rows.size)
 
-  source = @source(subtotal.grain, [])
-  proof details_are_plausible(@details)
-  proof if not identical(source, @details) {
-    groups_are_real(source, @details, @hierarchies, [])
-    summary_is_plausible(source, @details, @hierarchies, [])
-    rows_follow_entries(source, @details, @hierarchies, [])
+    source = if smallest is some(other) { subtotals[other] } else { details }
+    sums = subtotals[at].sums_from(hierarchies, source, measure)
+    subtotals[at].set_sums(measure, sums)
   }
+}
 
-  prove every group: List<Id>, part: Part {
-    source.beneath(@hierarchies, subtotal.grain, [], group, part)
-      == @details.beneath(@hierarchies, subtotal.grain, [], group, part)
-  } by {
-    if not identical(source, @details) {
-      rolls_up(source, @details, @hierarchies, [], subtotal.grain, [], group, part)
-    }
-  }
-
-  proof rows_are_ready(subtotal, source, @hierarchies)
-  sums = subtotal.sums_from(@hierarchies, source, measure)
-  subtotal.set_sums(measure, sums)
-  prove summarizes(subtotal, @details, @hierarchies, [])
-  @subtotals.push(subtotal)
+// Lists the subtotals' positions, so that each comes after all those that are finer than it.
+fn finest_first(subtotals: [Totals]) -> List<Size> {
+  var order = List.filled_by(subtotals.size, at => Size(at))
+  order.sort_with((a, b) => subtotals[a].grain > subtotals[b].grain)
+  order
 }
 
 // Returns the coarsest grain that tells apart the members of each of these levels.

@@ -115,6 +115,21 @@ test "a sum adds up the rounded amounts, whichever table it comes from" {
   expect sales.query(["country"]).tally_of(["France"], "budget") == Tally { sum: 104, count: 2 }
 }
 
+test "after scaling, the order in which tables were kept still lists them and breaks ties" {
+  var sales = empty_budgets()
+  sales.set(["Lille", "Jan 4"], 50)
+  sales.set(["Paris", "Jan 5"], 50)
+  coarsest_first: List<List<Text>> = [["country"], ["country", "month"]]
+  kept = each(coarsest_first, coarsest_first.reversed())
+  for levels in kept { sales.keep(levels.map(level => level[..])) }
+  expect sales.tables().map(stored => stored.row_count) == [1, 1, 2]
+
+  sales.scale("revenue", 103, 100)
+  answer = sales.query(["country"])
+  expect answer.sum_of(["France"]) == 104 and answer.source.levels == kept[0]
+  expect sales.tables().map(stored => stored.levels) == kept + [["shop", "day"]]
+}
+
 test "a scaled sum may be too large for an Int" {
   var sales = budgets()
   for day in ["Jan 4", "Jan 5"] { sales.set(["Lille", day], 1 << 61) }
