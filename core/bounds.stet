@@ -2,7 +2,11 @@
 
 import ./grain { Filter, lifted }
 import ./hierarchy { Depth, Hierarchy, Id, root }
-import ./summary { has_single_amounts, has_single_entries, rolls_up, summarizes }
+import ./keys { Keys }
+import ./summary {
+  can_answer, groups_are_real, has_single_amounts, has_single_entries, rolls_up,
+  rows_follow_entries, summarizes,
+}
 import ./totals { Part, Totals }
 
 // A Map holds no more than this.
@@ -65,6 +69,31 @@ pub proof fn scan_is_within(
   )
 }
 
+// And nor do the rows that some lookups find.
+pub proof fn lookups_are_within(
+  totals: Totals,
+  hierarchies: [Hierarchy],
+  keys: Keys,
+  count: Int,
+  to: [Depth],
+  group: [Id],
+  part: Part,
+) {
+  require is_plausible(totals)
+  claim is_within(totals.beneath_keys(hierarchies, keys, count, to, group, part), part, max_entries)
+
+  sum_is_within(
+    totals.rows.entry_list(),
+    part,
+    row => if keys.is_among_first(count, row.key) {
+      totals.share(row.key, hierarchies, to, [], group, part)
+    } else {
+      0
+    },
+    row => row.value,
+  )
+}
+
 pub proof fn details_are_plausible(details: Totals) {
   require has_single_entries(details), has_single_amounts(details)
   claim is_plausible(details)
@@ -102,4 +131,37 @@ pub proof fn summary_is_plausible(
   spec everything = hierarchies.map(_ => root)
   prove every key: List<Id> { lifted(hierarchies, key, totals.grain, top) == everything }
   rolls_up(totals, details, hierarchies, filters, top, [], everything, :entries)
+}
+
+// A stored table is safe to add up, and gives what the entries would for any query it can answer.
+pub proof fn stands_in(
+  source: Totals,
+  details: Totals,
+  hierarchies: [Hierarchy],
+  to: [Depth],
+  filters: [Filter],
+) {
+  require has_single_entries(details), has_single_amounts(details)
+  require details.grain.size == hierarchies.size, details.has_real_groups(hierarchies)
+  require identical(source, details) or summarizes(source, details, hierarchies, [])
+  require can_answer(source.grain, to, filters)
+  claim source.has_real_groups(hierarchies) and is_plausible(source)
+  claim every _, entries in source.rows { entries > 0 }
+  claim every group: List<Id>, part: Part {
+    source.beneath(hierarchies, to, filters, group, part)
+      == details.beneath(hierarchies, to, filters, group, part)
+  }
+
+  details_are_plausible(details)
+  if not identical(source, details) {
+    groups_are_real(source, details, hierarchies, [])
+    summary_is_plausible(source, details, hierarchies, [])
+    rows_follow_entries(source, details, hierarchies, [])
+    prove every group: List<Id>, part: Part {
+      source.beneath(hierarchies, to, filters, group, part)
+        == details.beneath(hierarchies, to, filters, group, part)
+    } by {
+      rolls_up(source, details, hierarchies, [], to, filters, group, part)
+    }
+  }
 }

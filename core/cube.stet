@@ -1,12 +1,12 @@
 // All that a map holds, apart from its names.
 
 import ./bounds {
-  details_are_plausible, holds_within, is_plausible, is_within, summary_is_plausible,
+  details_are_plausible, holds_within, is_plausible, is_within, stands_in, summary_is_plausible,
 }
 import ./fraction { Fraction }
 import ./grain {
-  Filter, Grain, Level, covers, has_level, is_above, is_key, lift, member_at, reaches, refine,
-  refine_to, suffices,
+  Filter, Grain, Level, covers, has_level, is_above, is_key, is_selected, lift, member_at, reaches,
+  refine, refine_to, suffices,
 }
 import ./hierarchy { Hierarchy, Id }
 import ./keys { Keys }
@@ -375,20 +375,51 @@ fn add_up_again(
   hierarchies: [Hierarchy],
   measure: Measure,
 ) {
+  proved require has_single_entries(details), has_single_amounts(details)
+  proved require details.grain.size == hierarchies.size, details.has_real_groups(hierarchies)
+  proved require measure < details.columns.size
+  proved require every subtotal in subtotals {
+    summarizes_but_sums(subtotal, details, hierarchies, measure)
+  }
+
+  claim every at, subtotal in subtotals {
+    subtotal.grain == (old subtotals)[at].grain and summarizes(subtotal, details, hierarchies, [])
+  }
+
+  claim never panics
+
   order = finest_first(subtotals)
   for done, at in order {
+    invariant every other, subtotal in subtotals {
+      subtotal.grain == (old subtotals)[other].grain
+        and summarizes_but_sums(subtotal, details, hierarchies, measure)
+    }
+
+    invariant every other in order[..done] {
+      summarizes(subtotals[other], details, hierarchies, [])
+    }
+
     smallest = order[..done]
       .filter(other => covers(subtotals[other].grain, subtotals[at].grain))
       .min_by(other => subtotals[other].rows.size)
 
     source = if smallest is some(other) { subtotals[other] } else { details }
+    prove identical(source, details) or summarizes(source, details, hierarchies, [])
+    prove covers(source.grain, subtotals[at].grain)
+    proof stands_in(source, details, hierarchies, subtotals[at].grain, [])
+    proof rows_are_ready(subtotals[at], source, hierarchies)
     sums = subtotals[at].sums_from(hierarchies, source, measure)
     subtotals[at].set_sums(measure, sums)
+    prove summarizes(subtotals[at], details, hierarchies, [])
   }
 }
 
 // Lists the subtotals' positions, so that each comes after all those that are finer than it.
 fn finest_first(subtotals: [Totals]) -> List<Size> {
+  claim every at in result { at < subtotals.size }
+  claim every at in 0..subtotals.size { result.has(Size(at)) }
+  claim never panics
+
   var order = List.filled_by(subtotals.size, at => Size(at))
   order.sort_with((a, b) => subtotals[a].grain > subtotals[b].grain)
   order
@@ -477,22 +508,9 @@ pub fn Cube.query(self, grain: Grain, filters: [Filter]) -> (Totals, read Totals
   claim before Totals.add_all(finer: scanned) { identical(scanned, @source(grain, filters)) }
 
   source = @source(grain, filters)
-  proof if not identical(source, @details) {
-    groups_are_real(source, @details, @hierarchies, [])
-    summary_is_plausible(source, @details, @hierarchies, [])
-  }
-
+  proof stands_in(source, @details, @hierarchies, grain, filters)
   var totals = Totals.new(grain, @measure_count())
   totals.add_all(@hierarchies, source, filters, :plus)
-  prove every group: List<Id>, part: Part {
-    source.beneath(@hierarchies, grain, filters, group, part)
-      == @details.beneath(@hierarchies, grain, filters, group, part)
-  } by {
-    if not identical(source, @details) {
-      rolls_up(source, @details, @hierarchies, [], grain, filters, group, part)
-    }
-  }
-
   proof rows_follow_entries(totals, @details, @hierarchies, filters)
   (totals, source)
 }
@@ -572,7 +590,9 @@ pub fn Cube.move(edit self, level: Level, member: Id, parent: Id) {
 // Totals what's beneath the member that a filter names, finely enough for each subtotal that its
 // move changes.
 fn Cube.amounts_to_shift(self, filter: Filter, member: Id) -> Totals {
-  proved require reaches(@details.grain, filter.level)
+  proved require reaches(@details.grain, filter.level),
+    filter.level.depth > 0,
+    filter.is_only(member)
   claim never panics
   claim result.has_real_groups(@hierarchies) and is_plausible(result)
   claim result.columns.size == @measure_count()
@@ -584,6 +604,7 @@ fn Cube.amounts_to_shift(self, filter: Filter, member: Id) -> Totals {
   }
 
   level = filter.level
+  prove every subtotal in @subtotals { level.dimension < subtotal.grain.size }
   var needed = @grain_of([level])
   if not @subtotals.any(subtotal => is_above(subtotal.grain, level)) {
     return Totals.new(needed, @measure_count())
@@ -612,13 +633,29 @@ fn Cube.amounts_to_shift(self, filter: Filter, member: Id) -> Totals {
 // Gives what a query for one member would, from the same table. If the keys that the member could
 // have there are far fewer than the table's rows, it looks those up instead of reading every row.
 fn Cube.totals_beneath(self, grain: Grain, filter: Filter, member: Id) -> Totals {
+  proved require suffices(@details.grain, grain, [filter]),
+    filter.level.depth > 0,
+    filter.is_only(member)
+  claim result.grain == grain and result.has_real_groups(@hierarchies)
+  claim summarizes(result, @details, @hierarchies, [filter])
+  claim never panics
+
   source = @source(grain, [filter])
   most = source.rows.size / rows_per_lookup
   keys = Keys.of_member(@hierarchies, source.grain, filter.level, member, most)
     else return @query(grain, [filter]).0
 
-  var totals = Totals.new(grain, @measure_count())
-  totals.add_keys(@hierarchies, source, keys)
+  proof stands_in(source, @details, @hierarchies, grain, [filter])
+  totals = source.total_keys(@hierarchies, keys, grain)
+  prove every key, _ in source.rows {
+    keys.is_among_first(keys.count, key) == is_selected(@hierarchies, key, source.grain, [filter])
+  }
+
+  prove every group: List<Id>, part: Part {
+    totals.held(group, part) == source.beneath(@hierarchies, grain, [filter], group, part)
+  }
+
+  proof groups_are_real(totals, @details, @hierarchies, [filter])
   totals
 }
 

@@ -167,6 +167,10 @@ pub spec fn falls_in(
   is_selected(hierarchies, key, from, filters) and lifted(hierarchies, key, from, to) == group
 }
 
+pub spec fn Filter.is_only(self, member: Id) -> Bool {
+  every other: Id { @members.has(other) == (other == member) }
+}
+
 // What `has_level` means.
 pub spec fn reaches(grain: [Depth], level: Level) -> Bool {
   level.dimension < grain.size and level.depth <= grain[level.dimension]

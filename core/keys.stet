@@ -4,11 +4,12 @@ import ./grain { Grain, Level, is_key, reaches }
 import ./hierarchy { Hierarchy, Id }
 
 // Some members of one level, whose ids are in a row.
-data Span { first: Id, count: Size } where first + count <= 1 << 32
+data Span { first: Id, count: Size }
 
 // Each combination of one member from every dimension's span.
 pub type Keys { spans: List<Span>, pub readonly count: Size }
   claim @count == combinations(@spans, 0)
+  claim @count == 0 or every span in @spans { span.first + span.count <= 1 << 32 }
 
 // Returns the keys of a grain that have this member. Returns none if the grain is by another level
 // of that dimension, or there would be more than `most` keys.
@@ -19,7 +20,14 @@ internal fn Keys.of_member(
   member: Id,
   most: Size,
 ) -> Keys? {
-  proved require grain.size == hierarchies.size, reaches(grain, level)
+  proved require grain.size == hierarchies.size, reaches(grain, level), most <= 1 << 32
+  proved require every dimension, depth in grain { depth <= hierarchies[dimension].level_count() }
+  claim if result is some(keys) {
+    grain[level.dimension] == level.depth and every key: List<Id> {
+      if is_key(hierarchies, key, grain) { keys.has(key) == (key[level.dimension] == member) }
+    }
+  }
+
   claim never panics
 
   if grain[level.dimension] != level.depth { return none }
@@ -30,7 +38,10 @@ internal fn Keys.of_member(
   })
 
   var count: Size = 1
-  for span in reverse spans {
+  for dimension, span in reverse spans {
+    invariant count == combinations(spans, dimension)
+    invariant count == 0 or every at in dimension..spans.size { spans[at].count <= most }
+
     product = try count.checked_mul(span.count)
     if product > most { return none }
     count = product
@@ -43,18 +54,68 @@ internal fn Keys.of_member(
 // doesn't allocate one for each key.
 internal fn Keys.write(self, number: Size, edit key: List<Id>) {
   proved require number < @count
+  claim @has(key) and every other: List<Id> {
+    if @has(other) { (@number_of(other) == number) == (other == key) }
+  }
+
   claim never panics
 
   key.clear()
   var rest = number
-  for span in @spans {
+  for dimension, span in @spans {
+    invariant key.size == dimension and rest < combinations(@spans, dimension)
+    invariant every at, member in key { @spans[at].has(member) }
+    invariant every other: List<Id> {
+      if @has(other) {
+        (@number_of(other) == number)
+          == (other[..dimension] == key and number_from(@spans, other, dimension) == rest)
+      }
+    }
+
     key.push(Id(span.first + rest % span.count))
     rest /= span.count
   }
 }
 
-spec fn combinations(spans: [Span], from: Int) -> Int {
-  decreases spans.size - from
+spec fn Span.has(self, member: Id) -> Bool { @first <= member < @first + @count }
 
-  if 0 <= from < spans.size { spans[from].count * combinations(spans, from + 1) } else { 1 }
+pub spec fn Keys.has(self, key: [Id]) -> Bool {
+  key.size == @spans.size and every dimension, span in @spans { span.has(key[dimension]) }
+}
+
+pub spec fn Keys.number_of(self, key: [Id]) -> Int {
+  claim if @has(key) { 0 <= result < @count } by { numbers_fit(self, key, 0) }
+
+  number_from(@spans, key, 0)
+}
+
+pub spec fn Keys.is_among_first(self, count: Int, key: [Id]) -> Bool {
+  @has(key) and @number_of(key) < count
+}
+
+// How many ways there are to choose the members of this dimension and the later ones.
+spec fn combinations(spans: [Span], dimension: Int) -> Int {
+  decreases spans.size - dimension
+  claim result >= 0
+
+  span = spans.get(dimension) else return 1
+  span.count * combinations(spans, dimension + 1)
+}
+
+// Which of those ways a key has. Each member is a digit, and the first is the lowest.
+spec fn number_from(spans: [Span], key: [Id], dimension: Int) -> Int {
+  decreases spans.size - dimension
+
+  span = spans.get(dimension) else return 0
+  (key.get(dimension) else 0) - span.first + span.count * number_from(spans, key, dimension + 1)
+}
+
+proof fn numbers_fit(keys: Keys, key: [Id], dimension: Int) {
+  decreases keys.spans.size - dimension
+  require dimension >= 0
+  claim if keys.has(key) {
+    0 <= number_from(keys.spans, key, dimension) < combinations(keys.spans, dimension)
+  }
+
+  if dimension < keys.spans.size { numbers_fit(keys, key, dimension + 1) }
 }

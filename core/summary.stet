@@ -448,6 +448,19 @@ pub proof fn rows_are_ready(totals: Totals, finer: Totals, hierarchies: [Hierarc
   claim every key, _ in finer.rows {
     totals.rows.has(lifted(hierarchies, key, finer.grain, totals.grain))
   }
+
+  // The package's own proof can do without this step, but an importer's can't.
+  prove every row in finer.rows.entry_list() {
+    totals.held(lifted(hierarchies, row.key, finer.grain, totals.grain), :entries) > 0
+  } by {
+    spec group = lifted(hierarchies, row.key, finer.grain, totals.grain)
+    prove finer.share(row.key, hierarchies, totals.grain, [], group, :entries) > 0
+    prove every other in finer.rows.entry_list() {
+      finer.share(other.key, hierarchies, totals.grain, [], group, :entries) >= 0
+    }
+
+    prove finer.beneath(hierarchies, totals.grain, [], group, :entries) > 0
+  }
 }
 
 // A key stays beneath the same member of the moved level. It only changes its group if it's beneath

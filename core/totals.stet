@@ -1,6 +1,8 @@
 // A table of totals by group. The detailed entries are one too, with an entry in each group.
 
-import ./bounds { holds_within, is_plausible, is_within, max_entries, scan_is_within }
+import ./bounds {
+  holds_within, is_plausible, is_within, lookups_are_within, max_entries, scan_is_within,
+}
 import ./grain { Filter, Grain, covers, falls_in, is_key, lift, lifted, passes, reaches }
 import ./hierarchy { Depth, Hierarchy, Id }
 import ./keys { Keys }
@@ -189,18 +191,47 @@ internal fn Totals.add_all(
   }
 }
 
-// Adds each row of a finer table that has one of these keys to the group that holds it. It looks
-// the keys up, and reads no other row.
-internal fn Totals.add_keys(edit self, hierarchies: [Hierarchy], finer: Totals, keys: Keys) {
+// Totals the rows that have one of these keys, in the groups of a grain. It looks the keys up, and
+// reads no other row.
+internal fn Totals.total_keys(self, hierarchies: [Hierarchy], keys: Keys, to: Grain) -> Totals {
+  proved require @has_real_groups(hierarchies), covers(@grain, to), is_plausible(self)
+  claim result.grain == to and result.columns.size == @columns.size
+  claim every group: List<Id>, part: Part {
+    result.held(group, part) == @beneath_keys(hierarchies, keys, keys.count, to, group, part)
+  }
+
+  claim never panics
+
+  var totals = Totals.new(to, @columns.size)
   var key = List<Id>(), coarse = List<Id>()
   var change = Change { entries: 0, tallies: List.filled(@columns.size, nothing) }
   for number in 0..keys.count {
+    invariant totals.grain == to and totals.columns.size == @columns.size
+    invariant change.tallies.size == @columns.size
+    invariant every group: List<Id>, part: Part {
+      totals.held(group, part) == @beneath_keys(hierarchies, keys, number, to, group, part)
+    }
+
     keys.write(number, edit key)
-    at = finer.rows.position(key) else continue
-    lift(hierarchies, key, finer.grain, @grain, edit coarse)
-    finer.read_row(at, :plus, edit change)
-    @add(coarse, change)
+    prove every group: List<Id>, part: Part {
+      @beneath_keys(hierarchies, keys, number + 1, to, group, part)
+        == @beneath_keys(hierarchies, keys, number, to, group, part)
+          + @share(key, hierarchies, to, [], group, part)
+    } by {
+      one_more_key(self, hierarchies, keys, number, key, to, group, part)
+    }
+
+    at = @rows.position(key) else continue
+    lift(hierarchies, key, @grain, to, edit coarse)
+    @read_row(at, :plus, edit change)
+    prove every part: Part { fits(totals.held(coarse, part) + change.get(part), part) } by {
+      lookups_are_within(self, hierarchies, keys, number + 1, to, coarse, part)
+    }
+
+    totals.add(coarse, change)
   }
+
+  totals
 }
 
 // Overwrites `change` with what adds a row, or subtracts it. The caller provides it, so that a scan
@@ -440,6 +471,25 @@ pub spec fn Totals.beneath(
   @rows.entry_list().sum(row => @share(row.key, hierarchies, to, filters, group, part))
 }
 
+// The same sum, of just the rows that have one of the first `count` keys.
+pub spec fn Totals.beneath_keys(
+  self,
+  hierarchies: [Hierarchy],
+  keys: Keys,
+  count: Int,
+  to: [Depth],
+  group: [Id],
+  part: Part,
+) -> Int {
+  @rows.entry_list().sum(row => {
+    if keys.is_among_first(count, row.key) {
+      @share(row.key, hierarchies, to, [], group, part)
+    } else {
+      0
+    }
+  })
+}
+
 // What the row of one key adds to that sum.
 pub spec fn Totals.share(
   self,
@@ -494,4 +544,24 @@ proof fn one_row_differs(
       0
     },
   )
+}
+
+proof fn one_more_key(
+  totals: Totals,
+  hierarchies: [Hierarchy],
+  keys: Keys,
+  number: Int,
+  key: [Id],
+  to: [Depth],
+  group: [Id],
+  part: Part,
+) {
+  require keys.has(key),
+    every other: List<Id> {
+      if keys.has(other) { (keys.number_of(other) == number) == (other == key) }
+    }
+
+  claim totals.beneath_keys(hierarchies, keys, number + 1, to, group, part)
+    == totals.beneath_keys(hierarchies, keys, number, to, group, part)
+      + totals.share(key, hierarchies, to, [], group, part)
 }
