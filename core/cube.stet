@@ -13,9 +13,9 @@ import ./keys { Keys }
 import ./summary {
   adding_keeps_sums, can_answer, dropping_keeps_sums, entries_stay_single, entry_part,
   groups_are_real, has_no_empty_entries, has_no_more_rows, has_occupied_groups, has_single_amounts,
-  has_single_entries, moves_only, moving_keeps_sums, rolls_up, rows_are_ready, rows_follow_entries,
-  scaling_keeps_entries, scaling_keeps_the_rest, shifting_keeps_sums, summarizes,
-  summarizes_but_sums, widening_keeps_sums,
+  has_single_entries, moves_only, moving_keeps_sums, new_sums_mend, rolls_up, rows_are_ready,
+  rows_follow_entries, scaling_keeps_entries, scaling_keeps_the_rest, shifting_keeps_sums,
+  summarizes, summarizes_but_sums, widening_keeps_sums,
 }
 import ./totals { Change, Measure, Part, Sign, Tally, Totals, nothing }
 
@@ -399,19 +399,27 @@ fn add_up_again(
       summarizes(subtotals[other], details, hierarchies, [])
     }
 
-    smallest = order[..done]
-      .filter(other => covers(subtotals[other].grain, subtotals[at].grain))
-      .min_by(other => subtotals[other].rows.size)
-
-    source = if smallest is some(other) { subtotals[other] } else { details }
-    prove identical(source, details) or summarizes(source, details, hierarchies, [])
-    prove covers(source.grain, subtotals[at].grain)
+    source = smallest_covering(subtotals, order[..done], subtotals[at].grain) else details
     proof stands_in(source, details, hierarchies, subtotals[at].grain, [])
     proof rows_are_ready(subtotals[at], source, hierarchies)
     sums = subtotals[at].sums_from(hierarchies, source, measure)
+    spec stale = subtotals[at]
     subtotals[at].set_sums(measure, sums)
-    prove summarizes(subtotals[at], details, hierarchies, [])
+    proof new_sums_mend(stale, subtotals[at], details, hierarchies, measure)
   }
+}
+
+// Of the subtotals at these positions, returns the one with the fewest rows that covers a grain.
+fn smallest_covering(subtotals: [Totals], positions: [Size], grain: Grain) -> read Totals? {
+  proved require every at in positions { at < subtotals.size }
+  claim if result is some(found) {
+    covers(found.grain, grain) and any at in positions { identical(found, subtotals[at]) }
+  }
+
+  claim never panics
+
+  covering = positions.filter(at => covers(subtotals[at].grain, grain))
+  subtotals[try covering.min_by(at => subtotals[at].rows.size)]
 }
 
 // Lists the subtotals' positions, so that each comes after all those that are finer than it.

@@ -438,6 +438,25 @@ pub proof fn scaling_keeps_the_rest(
   }
 }
 
+// So a table is right again once those sums are.
+pub proof fn new_sums_mend(
+  stale: Totals,
+  mended: Totals,
+  details: Totals,
+  hierarchies: [Hierarchy],
+  scaled: Measure,
+) {
+  require summarizes_but_sums(stale, details, hierarchies, scaled)
+  require mended.differs_only_in_sums(stale, scaled)
+  require every group: List<Id> {
+    mended.tally(group, scaled).sum
+      == details.beneath(hierarchies, stale.grain, [], group, :sum(scaled))
+  }
+
+  claim summarizes(mended, details, hierarchies, [])
+  claim summarizes_but_sums(mended, details, hierarchies, scaled)
+}
+
 // A table that counts the entries of a finer one has a row for each of them to be added to.
 pub proof fn rows_are_ready(totals: Totals, finer: Totals, hierarchies: [Hierarchy]) {
   require every _, entries in finer.rows { entries > 0 }
