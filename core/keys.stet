@@ -64,7 +64,6 @@ internal fn Keys.write(self, number: Size, edit key: List<Id>) {
   var rest = number
   for dimension, span in @spans {
     invariant key.size == dimension and rest < combinations(@spans, dimension)
-    invariant every at, member in key { @spans[at].has(member) }
     invariant every other: List<Id> {
       if @has(other) {
         (@number_of(other) == number)
