@@ -19,8 +19,8 @@ import ./summary {
 }
 import ./totals { Change, Measure, Part, Sign, Tally, Totals, nothing }
 
-// Looking up a key can take as long as it takes a scan to pass over this many rows.
-const rows_per_lookup = 32
+// For each dimension, looking up a key can take as long as a scan takes to pass this many rows.
+const rows_per_dimension = 32
 
 pub type Cube {
   pub readonly hierarchies: List<Hierarchy>,
@@ -649,7 +649,7 @@ fn Cube.totals_beneath(self, grain: Grain, filter: Filter, member: Id) -> Totals
   claim never panics
 
   source = @source(grain, [filter])
-  most = source.rows.size / rows_per_lookup
+  most = source.rows.size / (rows_per_dimension * grain.size)
   keys = Keys.of_member(@hierarchies, source.grain, filter.level, member, most)
     else return @query(grain, [filter]).0
 

@@ -362,7 +362,7 @@ test "so does a map whose members move among a crowd" {
   var rng = random.new(u64(seed))
   dimension = copy pair.model.dimensions[crowded]
   levels = dimension.levels
-  for member in 0..300 {
+  for member in 0..900 {
     pair.declare(dimension.name, pair.spelled(List.filled(levels.size - 1, :a)) + ["m{member}"])
     var key = pair.spelled(List.filled_by(shape.size, _ => one_of(edit rng, [Name.a, :b])))
     key[crowded] = "m{member}"
