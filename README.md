@@ -100,14 +100,27 @@ that it uses, even if it has a filter. Each measure takes 24 bytes in each row o
 where it's missing. `add_measure` makes that room, and `drop_measure` looks at every entry.
 
 `scale` reads each entry's amount of its measure. Then it adds that measure up again for each
-subtotal, from the best table that was kept before it, or else from the entries. Other measures cost
-it nothing, but each subtotal takes time, even one that was kept after the entries were loaded.
+subtotal, from the smallest finer one, or else from the entries. Other measures cost it nothing, and
+the order in which the tables were kept makes no difference. It takes no longer than loading the
+entries would, with the same tables already kept.
 
-A move makes one query for the member's amounts, in enough detail for every subtotal that's by a
-level above the member. It does so even if the member has no entries, or its totals end up where
-they were. So if you move shops often, keep one table that's by shop and by those subtotals' other
-levels. Beside `["country", "month"]` that's `["shop", "month"]`. With just `["shop"]`, each move
-would still read all the entries.
+A move needs the member's amounts, in enough detail for every subtotal that's by a level above the
+member. If there's no such subtotal, it reads nothing. Otherwise it takes them from the table that a
+query for them would use, where it looks up each key that the member could have. That's one key for
+a customer in a map of one dimension, and 1,000 for a shop in a table by shop and 1,000 days, even
+if the shop has no entries. Other members' entries cost it nothing.
+
+Two kinds of move still read the whole of that table.
+- One whose table is by a finer level than the member's, as when a region moves and no subtotal by
+  region will do. That never happens to a member of a dimension's finest level.
+- One whose member could have so many keys that reading is about as quick. Lookups need 32 rows for
+  each key and each dimension, which is 64 rows a key in two dimensions. So the table is read if
+  there are only a few dozen shops, or if nearly all keys are unused, as with a million sales by
+  customer, product and day.
+
+If such moves are frequent, keep one table that's by the member's level and by those subtotals'
+other levels. Beside `["country", "month"]`, that's `["region", "month"]` for regions, and
+`["shop", "month"]` for shops.
 
 These are rough times for a million entries and two tables of subtotals, from test/million.stet.
 The map has one measure.
@@ -116,10 +129,14 @@ The map has one measure.
 |-|-|
 | An edit | 0.5 µs |
 | A query from a table of 100 rows | 5 µs |
-| A query or a move that reads all the entries | 15 ms |
-| A move that reads a table of 34,000 rows | 0.4 ms |
+| A query that reads all the entries | 15 ms |
+| A move that looks up a shop's 1,000 entries | 0.3 ms |
+| A move that looks up its 34 rows by month | 20 µs |
 | Scaling every entry | 60 ms |
 | A query that returns a million rows | 1 s |
+
+A move that reads all the entries takes about as long as that query. Moving 100,000 of a million
+customers, in a map of one dimension, takes about 0.1 s (test/many_moves.stet).
 
 With three measures on each of those keys, one map loads in about 0.6 s and takes 140 MB. Three maps
 take 1.5 s and 290 MB (test/three_measures.stet).
@@ -177,17 +194,20 @@ Their terms are defined in meaning.stet, refusals.stet, measures.stet and core/f
   quarters of their memory (test/three_measures.stet).
 - Which table a move reads, and how long calls take. On a million entries, test/million.stet fails
   if an `add`, or a query, a `keep` or a move that a small table can serve, takes a twentieth as
-  long as a scan. It also fails if scaling them takes longer than loading them did, with two
-  subtotals kept from the start. With many kept after loading, scaling can be the slower. The times
-  in the table above aren't checked.
+  long as a scan. The times in the table above aren't checked.
+- That 100,000 of a million customers, or 1,000 shops of 1,000 entries each, move in under 2 s
+  (test/many_moves.stet). In drawn maps of up to four dimensions, a move takes at most five times as
+  long among 20,000 members as among ten (test/crowded_moves.stet).
+- That scaling takes at most twice as long with the tables kept in one order as in another, and no
+  longer than loading with them kept (test/many_tables.stet, test/million.stet).
 - That a program which adds the package can run the examples above, and prove claims of its own that
   rest on the package's, including `claim never panics` (test/importer.sh). The stricter line
   `must not panic` is refused in a program that edits or queries a map.
 
 Besides examples, generated runs of calls (tests/runs.tests) are compared with a model that keeps no
 totals (tests/model.tests). They use up to five dimensions of up to six levels, up to five measures,
-and names that differ only in case, spaces or accents. Another run compares each measure with a map
-that holds it alone (tests/tallies.tests).
+and names that differ only in case, spaces or accents. One has enough members for moves to look
+their rows up. Another compares each measure with a map that holds it alone (tests/tallies.tests).
 
 Some indexes and sums are still checked at run time too, though the proofs show that those checks
 can't fail.
