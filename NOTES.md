@@ -1,12 +1,7 @@
 # Notes
 
 ## Open questions
-- **After scaling, is it all right that a sum adds up the rounded amounts?** The ticket "Scale a
-  measure by a fraction" asks that each amount, and each sum too, become the old figure times the
-  fraction, rounded. Both can't always hold along with rules 1 and 2. At 103/100, two amounts of 50
-  become 52 each, which add up to 104, but their old sum of 100 would become 103. The rules are
-  kept, so that sum is 104. A sum can differ from the ticket's figure by about half a unit for each
-  amount in it. None of the ticket's cases is affected.
+None.
 
 ## Rules that must always hold
 1. For every measure, every subtotal equals the sum of the entries beneath it, after any call.

@@ -82,6 +82,9 @@ fn main() {
   rounded amount has to fit in an Int. A missing amount stays missing.
 - After `scale`, a sum adds up the rounded amounts, so it may not be the old sum times the fraction.
   At 103/100, 50 and 50 become 52 and 52, and their sum is 104, not 103.
+- **Scaling down can lose a whole total for good.** At 1/100, a million amounts of 40 cents each
+  become 0, so their sum goes from 40,000,000 to 0. That isn't refused, and scaling back up doesn't
+  undo it. Keep amounts in the small unit, such as cents, and divide the sums for display.
 - A dimension that `keep` or `query` doesn't mention is totaled as a whole.
 - An answer has `rows`, sorted by their labels, and the `source` table that they came from. A row
   has `labels`, the main measure's `sum` and its number of `entries`. `answer.sum_of(labels)` looks

@@ -103,7 +103,6 @@ test "a measure with no amounts can be scaled" {
   expect sales.scale("returns", 5, 0) fails :denominator_not_positive(0)
 }
 
-// The ticket would have this sum be 103, but a subtotal has to equal its entries (NOTES.md).
 test "a sum adds up the rounded amounts, whichever table it comes from" {
   var sales = budgets()
   sales.set_amounts(["Lille", "Jan 4"], [("budget", 50)])
@@ -113,6 +112,14 @@ test "a sum adds up the rounded amounts, whichever table it comes from" {
   sales.scale("budget", 103, 100)
   expect amounts(sales, "budget") == [52, none, 52, 1030]
   expect sales.query(["country"]).tally_of(["France"], "budget") == Tally { sum: 104, count: 2 }
+}
+
+test "scaling down may lose a whole total, and isn't refused" {
+  var sales = empty_budgets()
+  if each(false, true) { sales.keep(["country"]) }
+  for day in ["Jan 4", "Jan 5", "Feb 1"] { sales.set(["Lille", day], 40) }
+  sales.scale("revenue", 1, 100)
+  expect tallies(sales.query(["country"])) == ["France (3): 0 over 3, 0 over 0"]
 }
 
 test "after scaling, the order in which tables were kept still lists them and breaks ties" {
