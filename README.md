@@ -98,9 +98,15 @@ fn main() {
 
 ## What it costs
 
-An edit updates one row of each stored table, in every measure. A query reads every row of the table
-that it uses, even if it has a filter. Each measure takes 24 bytes in each row of each table, even
-where it's missing. `add_measure` makes that room, and `drop_measure` looks at every entry.
+An edit updates one row of each stored table. A query reads every row of the table that it uses,
+even if it has a filter. `drop_measure` looks at every entry.
+
+Each measure takes room in each row of each table, even where it's missing, and `add_measure` makes
+that room. **Plan on 50 bytes for each measure in each row.** Its numbers take 24, but the measured
+peak is up to twice that while tables grow. With 1,000 measures, 100,000 entries of one amount each
+peaked at 4.2 GB. An edit also takes time for every measure, even those that it doesn't name, which
+came to about 25 µs in that map. So make a long list, such as accounts, a dimension and not a list
+of measures. Then only the amounts that exist take room.
 
 `scale` reads each entry's amount of its measure. Then it adds that measure up again for each
 subtotal, from the smallest finer one, or else from the entries. Other measures cost it nothing, and
