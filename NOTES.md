@@ -39,7 +39,6 @@ None.
   for missing data.
 - `add_members` never moves a member. A path that gives one a different parent is refused, even if
   that was its parent before a move.
-- A member stays declared when its entries are gone. Members can't be removed or renamed.
 - A dimension's levels form one chain, so weeks and months can't both be above days.
 - If `keep` or `discard` is given several levels of one dimension, the finest counts.
 - Names are compared and sorted byte by byte.

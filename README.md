@@ -76,6 +76,8 @@ fn main() {
 - A key names a member of each dimension's finest level, in the order of the dimensions.
 - No two levels may share a name, and nor may two members of one level. So call a month "2027-01",
   and not "January".
+- **A member can't be removed or renamed.** Check a path before you add it, since one of just
+  `["Nice"]`, with the country left out, lists Nice as a country from then on.
 - No two measures may share a name, but one may have the name of a level or a member.
 - An edit has to name at least one measure, and none twice. It's made whole, or refused whole.
 - `scale("budget", 103, 100)` raises a budget by 3%. The denominator has to be positive, and each
@@ -107,6 +109,10 @@ peak is up to twice that while tables grow. With 1,000 measures, 100,000 entries
 peaked at 4.2 GB. An edit also takes time for every measure, even those that it doesn't name, which
 came to about 25 µs in that map. So make a long list, such as accounts, a dimension and not a list
 of measures. Then only the amounts that exist take room.
+
+A member takes memory even if it has no entries: about 70 bytes, with a short name. So don't make
+members of things that keep coming and going. Ten million orders, each a member, took about 650 MB,
+though only 1,000 had an entry at any time. Only a new map gets that memory back.
 
 `scale` reads each entry's amount of its measure. Then it adds that measure up again for each
 subtotal, from the smallest finer one, or else from the entries. Other measures cost it nothing, and
