@@ -1,7 +1,11 @@
 # Notes
 
 ## Open questions
-None.
+- **Do moves have to be quick in very sparse maps too?** The ticket "Mend slow moves and slow
+  scaling" asks for it in maps like its own two, and lets README.md name the moves that still read a
+  whole table. They include a customer's move among sales by customer, product and day, unless a
+  coarser table by customer will do. Mending that takes an index of each member's entries. At 8
+  bytes an entry for each dimension, the ticket's fifth more memory would cover only two dimensions.
 
 ## Rules that must always hold
 1. For every measure, every subtotal equals the sum of the entries beneath it, after any call.

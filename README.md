@@ -128,10 +128,10 @@ if the shop has no entries. Other members' entries cost it nothing.
 Two kinds of move still read the whole of that table.
 - One whose table is by a finer level than the member's, as when a region moves and no subtotal by
   region will do. That never happens to a member of a dimension's finest level.
-- One whose member could have so many keys that reading is about as quick. Lookups need 32 rows for
-  each key and each dimension, which is 64 rows a key in two dimensions. So the table is read if
-  there are only a few dozen shops, or if nearly all keys are unused, as with a million sales by
-  customer, product and day.
+- One whose member could have so many keys that lookups might be slower. They're used if the table
+  has 32 rows for each key and each dimension, which is 64 rows a key in two dimensions. So it's
+  read whole if there are only a few dozen shops, or if nearly all keys are unused, as with a
+  million sales by customer, product and day.
 
 If such moves are frequent, keep one table that's by the member's level and by those subtotals'
 other levels. Beside `["country", "month"]`, that's `["region", "month"]` for regions, and
