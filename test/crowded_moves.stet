@@ -3,7 +3,7 @@
 
 import random
 import subtotals { Dimension, SubtotalMap }
-import ./timing { check_time, quickest }
+import ./timing { check_time, duration_of }
 
 // Members of the dimension `moved` are added as they're needed. Each of the others has a few.
 data Shape { dimensions: List<Dimension>, moved: Size, member_counts: List<Int> }
@@ -62,7 +62,7 @@ fn keep_tables(edit map: SubtotalMap, shape: Shape, edit rng: random.Rng) {
 fn time_to_move(edit map: SubtotalMap, shape: Shape) -> Duration {
   levels = shape.dimensions[shape.moved].levels
   finest = levels[levels.size - 1]
-  quickest(20, () => {
+  duration_of(() => {
     for round in 1..=20 {
       for member in ["m0", "m2", "m4"] { map.move(finest, member, to: "p{round % 2}") }
     }
@@ -80,8 +80,16 @@ fn main() {
 
     keep_tables(edit map, shape, edit rng)
     add_members(edit map, shape, 0, 10, edit rng)
-    among_few = time_to_move(edit map, shape)
-    add_members(edit map, shape, 10, 20_000, edit rng)
-    check_time("moving among a crowd, in map {seed}", time_to_move(edit map, shape), among_few * 5)
+    var crowded = copy map
+    add_members(edit crowded, shape, 10, 20_000, edit rng)
+
+    // The maps take turns, so that a busy spell slows them both alike.
+    var among_few = 1h, among_many = 1h
+    for _ in 0..100 {
+      among_few = min(among_few, time_to_move(edit map, shape))
+      among_many = min(among_many, time_to_move(edit crowded, shape))
+    }
+
+    check_time("moving among a crowd, in map {seed}", among_many, among_few * 5)
   }
 }

@@ -96,7 +96,7 @@ fn check_drawn_tables(seed: Int) {
 
   var map = empty_map(children: 2)
   load(edit map)
-  times = times_to_scale(map, [tables, shuffled, tables.reversed()], tries: 10).sorted()
+  times = times_to_scale(map, [tables, shuffled, tables.reversed()], tries: 30).sorted()
 
   var ready = empty_map(children: 2)
   keep_all(edit ready, tables)

@@ -10,13 +10,6 @@ pub fn processor_time() -> Duration {
   1us * (user + system)
 }
 
-// A busy machine slows some calls, but not the quickest of several.
-pub fn quickest<E>(tries: Int, work: fn() fails E) -> Duration fails E {
-  var least = duration_of(work)
-  for _ in 1..tries { least = min(least, duration_of(work)) }
-  least
-}
-
 pub fn duration_of<E>(work: fn() fails E) -> Duration fails E {
   start = processor_time()
   work()
