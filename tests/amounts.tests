@@ -1,7 +1,7 @@
 // Entries that hold several measures.
 
 import subtotals { Dimension, SubtotalMap }
-import ./shops { dashboard, empty_sales, sums }
+import ./shops { dashboard, empty_sales, one_entry_each, sums }
 
 test "a map lists its measures as they were declared, and has one if none were" {
   expect dashboard().measures() == ["revenue", "units", "cost"]
@@ -90,4 +90,15 @@ test "remove takes an entry that has no main amount too" {
   var sales = dashboard()
   expect sales.remove(["Paris", "Feb 1"]) is none
   expect sales.tables().map(stored => stored.row_count) == [2, 2, 3]
+}
+
+test "adding is refused for its key, then for a measure's name, and then for the first range" {
+  var sales = one_entry_each()
+  lille: List<Str> = ["Lille", "Jan 4"]
+  both_too_high: List<(Str, Int)> = [("cost", Int.max_value()), ("revenue", Int.max_value())]
+  one_unknown: List<(Str, Int)> = [("cost", Int.max_value()), ("profit", 1)]
+  expect sales.add_amounts(lille, both_too_high) fails :measure_out_of_range("cost")
+  expect sales.add_amounts(lille, one_unknown) fails :unknown_measure("profit")
+  expect sales.add_amounts(["Nice", "Jan 4"], one_unknown) fails :unknown_member("shop", "Nice")
+  expect sales.get_amounts(lille) == [120, 40]
 }

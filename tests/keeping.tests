@@ -1,5 +1,5 @@
 import subtotals { Filter, StoredTable }
-import ./shops { empty_sales, sample_sales, sums }
+import ./shops { empty_sales, one_entry_each, sample_sales, sums }
 
 test "a subtotal follows each edit" {
   var sales = sample_sales()
@@ -70,4 +70,17 @@ test "a subtotal can be discarded, and the entries can't" {
   expect not sales.discard(["country"]) and not sales.discard(["shop", "day"])
   answer = sales.query(["country"])
   expect answer.source.is_detailed and sums(answer) == ["Belgium=32", "France=31"]
+}
+
+test "a subtotal that's discarded and kept again is listed last, and loses a tie" {
+  var sales = one_entry_each()
+  before = sales.query([])
+  expect before.sum_of([]) == 190 and before.source.levels == ["country"]
+  expect sales.tables().map(stored => stored.row_count) == [2, 2, 3]
+
+  sales.discard(["country"])
+  sales.keep(["country"])
+  expect sales.tables().map(stored => stored.levels) == [["month"], ["country"], ["shop", "day"]]
+  after = sales.query([])
+  expect after.sum_of([]) == 190 and after.source.levels == ["month"]
 }

@@ -1,5 +1,5 @@
 import subtotals { Filter }
-import ./shops { empty_budgets, empty_sales, sample_sales, sums, tallies }
+import ./shops { empty_budgets, empty_sales, one_entry_each, sample_sales, sums, tallies }
 
 test "a shop takes its amounts to its new region and country" {
   var sales = sample_sales()
@@ -74,4 +74,24 @@ test "a new parent has to be on the level just above" {
 test "a move on the coarsest level is refused for its level, whatever else is wrong" {
   var sales = sample_sales()
   expect sales.move("country", "Italy", to: "Europe") fails :no_level_above("country")
+}
+
+test "a day takes its amounts to its new month, and the totals by country stay" {
+  var sales = one_entry_each()
+  sales.move("day", "Jan 31", to: "February")
+  expect tallies(sales.query(["month"]))
+    == ["February (2): 70 over 1, 25 over 1", "January (1): 120 over 1, 40 over 1"]
+
+  expect tallies(sales.query(["country"]))
+    == ["Belgium (1): 70 over 1, 0 over 0", "France (2): 120 over 1, 65 over 2"]
+}
+
+test "after a move, a member's old path is refused and its new one is accepted" {
+  var sales = one_entry_each()
+  sales.move("shop", "Lille", to: "Belgium")
+  expect sales.add_members("place", ["France", "Lille"]) fails problem
+    and "{problem}" == "the shop 'Lille' is already under 'Belgium'"
+
+  sales.add_members("place", ["Belgium", "Lille"])
+  expect sales.members("shop") == ["Lille", "Paris", "Ghent"]
 }

@@ -1,5 +1,5 @@
 import subtotals { Filter }
-import ./shops { empty_sales, sample_sales, sums }
+import ./shops { empty_sales, one_entry_each, sample_sales, sums, tallies }
 
 test "a query groups at any levels, and sorts by them in the order given" {
   sales = sample_sales()
@@ -52,4 +52,17 @@ test "a sum is exact even if it's too large for an Int" {
 
   expect sums(sales.query(["country"]))
     == ["Belgium=-18446744073709551616", "France=18446744073709551614"]
+}
+
+test "a query may group by one level twice, and filter by one level twice" {
+  answer = one_entry_each().query(
+    ["country", "country"],
+    [
+      Filter { level: "shop", members: ["Lille", "Paris"] },
+      Filter { level: "shop", members: ["Paris", "Ghent"] },
+    ],
+  )
+
+  expect answer.source.is_detailed
+  expect tallies(answer) == ["France/France (1): 0 over 0, 25 over 1"]
 }

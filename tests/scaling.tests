@@ -1,7 +1,7 @@
 // Scaling a measure by a fraction.
 
 import subtotals { SubtotalMap, Tally }
-import ./shops { empty_budgets, tallies }
+import ./shops { empty_budgets, one_entry_each, tallies }
 
 const highest = Int.max_value()
 const lowest = Int.min_value()
@@ -173,4 +173,15 @@ test "a half rounds away from zero, and only the rounded amount has to fit" {
   }
 
   expect map.get([]) == (expected else amount)
+}
+
+test "an amount that's scaled to 0 moves with its shop, and goes with its measure" {
+  var sales = one_entry_each()
+  sales.scale("cost", 1, 100)
+  sales.move("shop", "Paris", to: "Belgium")
+  expect tallies(sales.query(["country"]))
+    == ["Belgium (2): 70 over 1, 0 over 1", "France (1): 120 over 1, 0 over 1"]
+
+  sales.drop_measure("cost")
+  expect tallies(sales.query(["country"])) == ["Belgium (1): 70 over 1", "France (1): 120 over 1"]
 }

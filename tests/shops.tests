@@ -31,22 +31,30 @@ pub fn sample_sales() -> SubtotalMap {
   sales
 }
 
-// Has revenue, units and cost, some of which are missing, and two subtotals of three rows each.
-pub fn dashboard() -> SubtotalMap {
+// Has three shops, with no regions above them, and no entries. January has Jan 4 and one later day.
+pub fn three_shops(measures: [Str], later_day: Str = "Jan 5") -> SubtotalMap {
   var sales = SubtotalMap.new(
     [
       Dimension { name: "place", levels: ["country", "shop"] },
       Dimension { name: "time", levels: ["month", "day"] },
     ],
-    measures: ["revenue", "units", "cost"],
+    measures,
   )
 
   sales.add_members("place", ["France", "Lille"])
   sales.add_members("place", ["France", "Paris"])
   sales.add_members("place", ["Belgium", "Ghent"])
   sales.add_members("time", ["January", "Jan 4"])
-  sales.add_members("time", ["January", "Jan 5"])
+  sales.add_members("time", ["January", later_day])
   sales.add_members("time", ["February", "Feb 1"])
+  sales
+}
+
+pub fn empty_budgets() -> SubtotalMap { three_shops(["revenue", "budget"]) }
+
+// Has revenue, units and cost, some of which are missing, and two subtotals of three rows each.
+pub fn dashboard() -> SubtotalMap {
+  var sales = three_shops(["revenue", "units", "cost"])
   sales.keep(["country", "month"])
   sales.keep(["shop"])
   sales.set_amounts(["Lille", "Jan 4"], [("revenue", 120), ("units", 3)])
@@ -56,22 +64,15 @@ pub fn dashboard() -> SubtotalMap {
   sales
 }
 
-// Has revenue and budget, three shops and three days, and no entries.
-pub fn empty_budgets() -> SubtotalMap {
-  var sales = SubtotalMap.new(
-    [
-      Dimension { name: "place", levels: ["country", "shop"] },
-      Dimension { name: "time", levels: ["month", "day"] },
-    ],
-    measures: ["revenue", "budget"],
-  )
-
-  sales.add_members("place", ["France", "Lille"])
-  sales.add_members("place", ["France", "Paris"])
-  sales.add_members("place", ["Belgium", "Ghent"])
-  sales.add_members("time", ["January", "Jan 4"])
-  sales.add_members("time", ["January", "Jan 5"])
-  sales.add_members("time", ["February", "Feb 1"])
+// Each shop has one entry, and only Lille's has both revenue and cost. The subtotals by country and
+// by month have two rows each.
+pub fn one_entry_each() -> SubtotalMap {
+  var sales = three_shops(["revenue", "cost"], later_day: "Jan 31")
+  sales.keep(["country"])
+  sales.keep(["month"])
+  sales.set_amounts(["Lille", "Jan 4"], [("revenue", 120), ("cost", 40)])
+  sales.set_amounts(["Paris", "Jan 31"], [("cost", 25)])
+  sales.set_amounts(["Ghent", "Feb 1"], [("revenue", 70)])
   sales
 }
 
