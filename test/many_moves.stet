@@ -1,6 +1,7 @@
 // Moves many members in maps of a million entries, and checks the times and the totals.
 
 import subtotals { Dimension, SubtotalMap }
+import ./shops_by_days { bare_sales, for_each_key, shops }
 import ./timing { Wrong, check_time, processor_time }
 
 // Gives up once the limit has passed, since slow moves would go on for many minutes.
@@ -38,22 +39,12 @@ fn check_customers() {
 }
 
 fn check_shops() {
-  var sales = SubtotalMap.new([
-    Dimension { name: "place", levels: ["country", "shop"] },
-    Dimension { name: "time", levels: ["month", "day"] },
-  ])
-
-  shops = List.filled_by(1000, shop => "shop {shop}")
-  days = List.filled_by(1000, day => "day {day}")
-  for at, shop in shops { sales.add_members("place", ["c{at / 100}", shop]) }
-  for at, day in days { sales.add_members("time", ["m{at / 30}", day]) }
+  var sales = bare_sales(has_regions: false)
   sales.add_members("place", ["c10", "empty"])
   sales.keep(["country", "month"])
   sales.keep(["shop", "month"])
   sales.keep(["country", "day"])
-  for day in days {
-    for shop in shops { sales.set([shop, day], 1) }
-  }
+  for_each_key(key => sales.set(key, 1))
 
   with_entries =
     time_moves("move 1,000 shops", 1000, 2s, at => { sales.move("shop", shops[at], to: "c10") })

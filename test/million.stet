@@ -1,30 +1,8 @@
 // Runs each kind of call on a map of a million entries, checks the totals and prints the times.
 
-import subtotals { Dimension, Filter, SubtotalMap }
-
-const shop_count = 1000
-const day_count = 1000
-
-data Wrong { what: Text }
-
-fn timed<E>(title: Str, work: fn() fails E) -> ignorable Duration fails E {
-  duration = duration_of(work)
-  Console.print("{title.pad_end(48)}{duration}")
-  duration
-}
-
-fn duration_of<E>(work: fn() fails E) -> Duration fails E {
-  start = Clock.monotonic()
-  work()
-  Clock.monotonic() - start
-}
-
-// A busy machine slows some calls, but not the quickest of many.
-fn quickest<E>(work: fn() fails E) -> Duration fails E {
-  var least = duration_of(work)
-  for _ in 0..20 { least = min(least, duration_of(work)) }
-  least
-}
+import subtotals { Filter, SubtotalMap }
+import ./shops_by_days { days, empty_sales, for_each_key, shops }
+import ./timing { Wrong, check_time, quickest, timed }
 
 // A call that reads a small table would give the same answer if it scanned the entries, so only its
 // time shows that it didn't. Each of these calls takes less than a two-hundredth of a scan.
@@ -64,9 +42,7 @@ fn check_skips_entries(sales: SubtotalMap) {
       }),
     ),
   ] {
-    if duration * 20 > scan {
-      fail Wrong { what: "{what} took {duration}, and a scan {scan}" }
-    }
+    check_time(what, duration, scan / 20)
   }
 }
 
@@ -76,7 +52,7 @@ fn check_scaling(sales: SubtotalMap, loading: Duration) {
 
   // Each shop's amount was its number, and each country has a hundred shops.
   var expected = List.filled(10, 0)
-  for shop in 0..shop_count { expected[shop / 100] += (shop * 103 + 50) / 100 * day_count }
+  for shop in 0..shops.size { expected[shop / 100] += (shop * 103 + 50) / 100 * days.size }
   for levels in [List<Str>(), ["month"], ["day"]] {
     var found = List.filled(10, 0)
     for row in scaled.query(["country"] + levels).rows {
@@ -88,28 +64,11 @@ fn check_scaling(sales: SubtotalMap, loading: Duration) {
     }
   }
 
-  scaling = quickest(() => scaled.scale("amount", 103, 100))
-  if scaling > loading {
-    fail Wrong { what: "scaling took {scaling}, and loading {loading}" }
-  }
+  check_time("scale again", quickest(() => scaled.scale("amount", 103, 100)), loading)
 }
 
 fn main() {
-  var sales = SubtotalMap.new([
-    Dimension { name: "place", levels: ["country", "region", "shop"] },
-    Dimension { name: "time", levels: ["month", "day"] },
-  ])
-
-  shops = List.filled_by(shop_count, shop => "shop {shop}")
-  days = List.filled_by(day_count, day => "day {day}")
-  for at, shop in shops {
-    sales.add_members("place", ["c{at / 100}", "r{at / 10}", shop])
-  }
-
-  for at, day in days { sales.add_members("time", ["m{at / 30}", day]) }
-  sales.keep(["country", "month"])
-  sales.keep(["region"])
-
+  var sales = empty_sales()
   loading = timed("set every entry", () => {
     for day in days {
       for amount, shop in shops { sales.set([shop, day], amount) }
@@ -138,19 +97,14 @@ fn main() {
 
   // Each shop's amount is its number. The first two countries' shops are now in c5 and c6.
   var expected = List.filled(10, 0)
-  for shop in 0..shop_count {
-    expected[if shop < 200 { shop / 100 + 5 } else { shop / 100 }] += shop * day_count
+  for shop in 0..shops.size {
+    expected[if shop < 200 { shop / 100 + 5 } else { shop / 100 }] += shop * days.size
   }
 
   if sales.query(["country"]).rows.map(row => Int(row.sum)) != expected[2..] {
     fail Wrong { what: "the countries' totals" }
   }
 
-  timed("remove every entry", () => {
-    for day in days {
-      for shop in shops { sales.remove([shop, day]) }
-    }
-  })
-
+  timed("remove every entry", () => for_each_key(key => { sales.remove(key) }))
   if sales.tables().any(stored => stored.row_count > 0) { fail Wrong { what: "rows are left" } }
 }

@@ -2,62 +2,18 @@
 // memory than three. Then it runs the other calls for measures, checks the totals and prints the
 // times.
 
-import subtotals { Dimension, SubtotalMap, Tally }
-import unix { Process }
-
-const shops: List<Text> = List.filled_by(1000, shop => "shop {shop}")
-const days: List<Text> = List.filled_by(1000, day => "day {day}")
-
-data Wrong { what: Text }
-
-// The processor time in microseconds, which other programs disturb less than the clock's, and the
-// peak memory in bytes.
-fn usage() -> (Int, Int) {
-  :ok(user, system, peak) = Process.resource_usage() else fail Wrong { what: "no usage is known" }
-  (user + system, peak)
-}
-
-fn timed<E>(title: Str, work: fn() fails E) -> ignorable Int fails E | Wrong {
-  start = usage().0
-  work()
-  micros = usage().0 - start
-  Console.print("{title.pad_end(48)}{micros / 1000} ms")
-  micros
-}
-
-fn empty_map(measures: [Str]) -> SubtotalMap {
-  var sales = SubtotalMap.new(
-    [
-      Dimension { name: "place", levels: ["country", "region", "shop"] },
-      Dimension { name: "time", levels: ["month", "day"] },
-    ],
-    measures,
-  )
-
-  for at, shop in shops {
-    sales.add_members("place", ["c{at / 100}", "r{at / 10}", shop])
-  }
-
-  for at, day in days { sales.add_members("time", ["m{at / 30}", day]) }
-  sales.keep(["country", "month"])
-  sales.keep(["region"])
-  sales
-}
-
-fn for_each_key<E>(visit: fn([Str]) fails E) fails E {
-  for day in days {
-    for shop in shops { visit([shop, day]) }
-  }
-}
+import subtotals { SubtotalMap, Tally }
+import ./shops_by_days { days, empty_sales, for_each_key, shops }
+import ./timing { Wrong, peak_memory, timed }
 
 fn load_one_map() -> SubtotalMap {
-  var sales = empty_map(["revenue", "units", "cost"])
+  var sales = empty_sales(["revenue", "units", "cost"])
   for_each_key(key => sales.set_amounts(key, [("revenue", 5), ("units", 1), ("cost", 3)]))
   sales
 }
 
 fn load_three_maps() -> List<SubtotalMap> {
-  var maps = List.filled(3, empty_map(["amount"]))
+  var maps = List.filled(3, empty_sales())
   for_each_key(key => {
     for edit map in maps { map.set(key, 1) }
   })
@@ -66,22 +22,22 @@ fn load_three_maps() -> List<SubtotalMap> {
 }
 
 fn check_costs() {
-  var one = Int.max_value(), three = Int.max_value()
+  var one = 1h, three = 1h
   for round in 0..3 {
     one = min(one, timed("load one map of three measures", () => { _ = load_one_map() }))
-    peak_of_one = usage().1
+    peak_of_one = peak_memory()
     three = min(three, timed("load three maps", () => { _ = load_three_maps() }))
 
     // A peak never falls, so only the first round shows the smaller one.
     if round == 0 {
-      peaks = "one map peaks at {peak_of_one >> 20} MB, and three at {usage().1 >> 20} MB"
+      peaks = "one map peaks at {peak_of_one >> 20} MB, and three at {peak_memory() >> 20} MB"
       Console.print(peaks)
-      if peak_of_one * 4 > usage().1 * 3 { fail Wrong { what: peaks } }
+      if peak_of_one * 4 > peak_memory() * 3 { fail Wrong { what: peaks } }
     }
   }
 
   if one >= three {
-    fail Wrong { what: "one map took {one} µs to load, and three {three} µs" }
+    fail Wrong { what: "one map took {one} to load, and three {three}" }
   }
 }
 
