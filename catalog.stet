@@ -1,6 +1,6 @@
 // Translates between the names that callers use and the numbers that the cube uses.
 
-import ./core/grain { Level }
+import ./core/grouping { Level }
 import ./core/hierarchy { Id }
 import ./problem { Problem }
 

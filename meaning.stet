@@ -147,11 +147,19 @@ spec fn SubtotalMap.adds_up(self, row: Row, by: [Str], filters: [Filter]) -> Boo
   row.entries > 0
     and row.entries == entries.sum(entry => Int(@counts_in(entry.key, row, by, filters)))
     and row.others.size + 1 == @measure_names.names.size
-    and every measure in 0..@measure_names.names.size { @tallies(row, measure, by, filters) }
+    and every measure in 0..@measure_names.names.size {
+      @has_right_tally(row, measure, by, filters)
+    }
 }
 
 // The row's tally of a measure adds up and counts that measure's amounts, and looks at no other's.
-spec fn SubtotalMap.tallies(self, row: Row, measure: Int, by: [Str], filters: [Filter]) -> Bool {
+spec fn SubtotalMap.has_right_tally(
+  self,
+  row: Row,
+  measure: Int,
+  by: [Str],
+  filters: [Filter],
+) -> Bool {
   entries = @cube.details.rows.entry_list()
   row.tally(measure).sum
       == entries.sum(entry => @amount_in(row, entry.key, measure, by, filters) else 0)

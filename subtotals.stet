@@ -9,7 +9,7 @@ import ./answer
 import ./catalog { Catalog, are_valid, blames_dimensions, name_in }
 import ./core/cube { Cube }
 import ./core/fraction { Fraction }
-import ./core/grain {
+import ./core/grouping {
   Grain, Level, covers, falls_in, is_key, is_selected, lifted, member_over, reaches,
 }
 import ./core/hierarchy { Id, climbs_in_stages, root }
@@ -601,8 +601,8 @@ pub fn SubtotalMap.query(self, by: [Str], filters: [Filter] = []) -> Answer fail
 
 // An importer's proof that it never panics needs this `proved require` (test/importer.sh), which
 // the cube's own method can't have, since it's `pub`.
-fn SubtotalMap.totals_of(self, wanted: Grain, filters: [grain.Filter]) -> (Totals, read Totals) {
-  proved require grain.suffices(@cube.details.grain, wanted, filters)
+fn SubtotalMap.totals_of(self, wanted: Grain, filters: [grouping.Filter]) -> (Totals, read Totals) {
+  proved require grouping.suffices(@cube.details.grain, wanted, filters)
 
   @cube.query(wanted, filters)
 }
@@ -638,13 +638,13 @@ fn row_at(totals: Totals, at: Size, take labels: List<Text>) -> Row {
   }
 }
 
-fn SubtotalMap.labels(self, group: [Id], group_grain: Grain, levels: [Level]) -> List<Text> {
-  proved require is_key(@cube.hierarchies, group, group_grain)
-  proved require every level in levels { @names.has_level(level) and reaches(group_grain, level) }
-  claim @are_over(result, levels, group, group_grain)
+fn SubtotalMap.labels(self, group: [Id], grain: Grain, levels: [Level]) -> List<Text> {
+  proved require is_key(@cube.hierarchies, group, grain)
+  proved require every level in levels { @names.has_level(level) and reaches(grain, level) }
+  claim @are_over(result, levels, group, grain)
   claim never panics
 
-  levels.map(level => @label(group, group_grain, level))
+  levels.map(level => @label(group, grain, level))
 }
 
 fn SubtotalMap.grain_of(self, levels: [Str]) -> Grain fails Problem {
@@ -659,14 +659,14 @@ fn SubtotalMap.grain_of(self, levels: [Str]) -> Grain fails Problem {
   @cube.grain_of(levels.map(name => @names.level(name)))
 }
 
-fn SubtotalMap.label(self, group: [Id], group_grain: Grain, level: Level) -> Text {
-  proved require is_key(@cube.hierarchies, group, group_grain), reaches(group_grain, level)
+fn SubtotalMap.label(self, group: [Id], grain: Grain, level: Level) -> Text {
+  proved require is_key(@cube.hierarchies, group, grain), reaches(grain, level)
   proved require @names.has_level(level)
   claim @names.id_of(level, result)
-    == member_over(@cube.hierarchies, group, group_grain, level.dimension, level.depth)
+    == member_over(@cube.hierarchies, group, grain, level.dimension, level.depth)
   claim never panics
 
-  @names.member_name(level, @cube.member_at(group, group_grain, level))
+  @names.member_name(level, @cube.member_at(group, grain, level))
 }
 
 fn SubtotalMap.describe(self, stored: Totals) -> StoredTable {
@@ -683,12 +683,12 @@ fn SubtotalMap.describe(self, stored: Totals) -> StoredTable {
   StoredTable { levels, row_count: stored.rows.size, is_detailed }
 }
 
-fn SubtotalMap.numbered(self, filter: Filter) -> grain.Filter fails Problem {
+fn SubtotalMap.numbered(self, filter: Filter) -> grouping.Filter fails Problem {
   claim succeeds == @knows_filter(filter)
   claim if fails problem { @blames_filter(problem, filter) }
   claim if succeeds { @is_numbered(filter, result) }
   claim never panics
 
   level = @names.level(filter.level)
-  grain.Filter { level, members: Set.of(filter.members.map(name => @names.member(level, name))) }
+  grouping.Filter { level, members: Set.of(filter.members.map(name => @names.member(level, name))) }
 }

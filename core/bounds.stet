@@ -1,6 +1,6 @@
 // Why no total overflows, even partway through a scan or a move. Nothing here runs.
 
-import ./grain { Filter, lifted }
+import ./grouping { Filter, lifted }
 import ./hierarchy { Depth, Hierarchy, Id, root }
 import ./keys { Keys }
 import ./summary {

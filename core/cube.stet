@@ -4,7 +4,7 @@ import ./bounds {
   details_are_plausible, holds_within, is_plausible, is_within, stands_in, summary_is_plausible,
 }
 import ./fraction { Fraction }
-import ./grain {
+import ./grouping {
   Filter, Grain, Level, covers, has_level, is_above, is_key, is_selected, lift, member_at, reaches,
   refine, refine_to, suffices,
 }
@@ -104,7 +104,7 @@ pub fn Cube.get(self, key: [Id], measure: Measure) -> Int? {
   claim result == @details.amount(key, measure)
   claim never panics
 
-  amount_in(@tally_at(@details.rows.position(key), measure))
+  as_amount(@tally_at(@details.rows.position(key), measure))
 }
 
 // Returns a key's amount of each measure. They're all missing if it has no entry.
@@ -114,14 +114,15 @@ pub fn Cube.amounts(self, key: [Id]) -> List<Int?> {
   claim never panics
 
   row = @details.rows.position(key)
-  List.filled_by(@measure_count(), measure => amount_in(@tally_at(row, measure)))
+  List.filled_by(@measure_count(), measure => as_amount(@tally_at(row, measure)))
 }
 
 fn Cube.tally_at(self, row: Int?, measure: Measure) -> Tally {
   if row is some(at) { @details.columns[measure][at] } else { nothing }
 }
 
-fn amount_in(tally: Tally) -> Int? {
+// An entry's tally is of one amount, or of none if that's missing.
+fn as_amount(tally: Tally) -> Int? {
   if tally.count == 0 { none } else { Int(tally.sum) }
 }
 
@@ -177,12 +178,12 @@ fn Cube.change_to(self, key: [Id], amounts: [Int?]) -> Change? {
   Change {
     entries: Int(needs_entry) - Int(row is not none),
     tallies: List.filled_by(amounts.size, measure => {
-      tally_of(amounts[measure]).plus(@tally_at(row, measure).negated())
+      as_tally(amounts[measure]).plus(@tally_at(row, measure).negated())
     }),
   }
 }
 
-fn tally_of(amount: Int?) -> Tally {
+fn as_tally(amount: Int?) -> Tally {
   if amount is some(sum) { Tally { sum, count: 1 } } else { nothing }
 }
 

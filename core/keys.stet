@@ -1,6 +1,6 @@
 // The keys that a member could have in a table. They're numbered, so that a loop can try each one.
 
-import ./grain { Grain, Level, is_key, reaches }
+import ./grouping { Grain, Level, is_key, reaches }
 import ./hierarchy { Hierarchy, Id }
 
 // Some members of one level, whose ids are in a row.

@@ -6,7 +6,7 @@
 // in the rules about single amounts, unless they and `Totals.tally` are `opaque`.
 
 import ./fraction { Fraction }
-import ./grain {
+import ./grouping {
   Filter, Grain, Level, covers, falls_in, is_above, is_key, is_selected, lifted, member_over,
 }
 import ./hierarchy {

@@ -3,7 +3,7 @@
 import ./bounds {
   holds_within, is_plausible, is_within, lookups_are_within, max_entries, scan_is_within,
 }
-import ./grain { Filter, Grain, covers, falls_in, is_key, lift, lifted, passes, reaches }
+import ./grouping { Filter, Grain, covers, falls_in, is_key, lift, lifted, passes, reaches }
 import ./hierarchy { Depth, Hierarchy, Id }
 import ./keys { Keys }
 
@@ -54,7 +54,7 @@ pub fn Totals.new(take grain: Grain, measure_count: Size) -> Totals {
 // and so stays.
 internal fn Totals.add(edit self, group: [Id], change: Change) {
   proved require change.tallies.size == @columns.size
-  proved require every part: Part { fits(@held(group, part) + change.get(part), part) }
+  proved require every part: Part { fits_in_row(@held(group, part) + change.get(part), part) }
   claim never panics
   claim @grain == old @grain and @columns.size == old @columns.size
   claim every other: List<Id>, part: Part {
@@ -70,12 +70,12 @@ internal fn Totals.add(edit self, group: [Id], change: Change) {
     one_row_differs(old self, self, group, hierarchies, to, coarse, part)
   }
 
-  prove fits(@held(group, :entries) + change.get(:entries), :entries)
+  prove fits_in_row(@held(group, :entries) + change.get(:entries), :entries)
   prove every measure in 0..@columns.size {
     has_room(@tally(group, measure), change.tallies[measure])
   } by {
-    prove fits(@held(group, :sum(measure)) + change.get(:sum(measure)), :sum(measure))
-    prove fits(@held(group, :count(measure)) + change.get(:count(measure)), :count(measure))
+    prove fits_in_row(@held(group, :sum(measure)) + change.get(:sum(measure)), :sum(measure))
+    prove fits_in_row(@held(group, :count(measure)) + change.get(:count(measure)), :count(measure))
   }
 
   at = @rows.position_or_insert(group, 0)
@@ -182,7 +182,7 @@ internal fn Totals.add_all(
     if passes(hierarchies, group, finer.grain, filters) {
       lift(hierarchies, group, finer.grain, @grain, edit coarse)
       finer.read_row(at, sign, edit change)
-      prove every part: Part { fits(@held(coarse, part) + change.get(part), part) } by {
+      prove every part: Part { fits_in_row(@held(coarse, part) + change.get(part), part) } by {
         scan_is_within(finer, at, hierarchies, @grain, filters, coarse, part)
       }
 
@@ -224,7 +224,9 @@ internal fn Totals.total_keys(self, hierarchies: [Hierarchy], keys: Keys, to: Gr
     at = @rows.position(key) else continue
     lift(hierarchies, key, @grain, to, edit coarse)
     @read_row(at, :plus, edit change)
-    prove every part: Part { fits(totals.held(coarse, part) + change.get(part), part) } by {
+    prove every part: Part {
+      fits_in_row(totals.held(coarse, part) + change.get(part), part)
+    } by {
       lookups_are_within(self, hierarchies, keys, number + 1, to, coarse, part)
     }
 
@@ -313,7 +315,7 @@ internal fn Totals.sums_from(
     lift(hierarchies, finer.rows.key_at(at), finer.grain, @grain, edit coarse)
     row = @rows.position(coarse) else panic("a group that has an entry has a row")
     prove tally.sum == finer.held(finer.rows.key_at(at), :sum(measure))
-    prove fits(sums[row] + tally.sum, :sum(measure)) by {
+    prove fits_in_row(sums[row] + tally.sum, :sum(measure)) by {
       scan_is_within(finer, at, hierarchies, @grain, [], coarse, :sum(measure))
     }
 
@@ -349,7 +351,7 @@ pub spec fn Change.get(self, part: Part) -> Int {
 }
 
 // A row has room for this number.
-spec fn fits(number: Int, part: Part) -> Bool {
+spec fn fits_in_row(number: Int, part: Part) -> Bool {
   if part is :sum(_) { number.abs() < 1 << 127 } else { number.abs() < 1 << 63 }
 }
 

@@ -2,7 +2,7 @@
 
 part of subtotals
 
-spec fn SubtotalMap.is_numbered(self, filter: Filter, numbered: grain.Filter) -> Bool {
+spec fn SubtotalMap.is_numbered(self, filter: Filter, numbered: grouping.Filter) -> Bool {
   @names.level_named(filter.level) == numbered.level and every id: Id {
     numbered.members.has(id)
       == any name in filter.members { @names.id_of(numbered.level, name) == id }
@@ -40,7 +40,12 @@ spec fn SubtotalMap.spells_rows(self, rows: [Row], totals: Totals, by: [Str]) ->
   }
 }
 
-proof fn filters_agree(map: SubtotalMap, key: [Id], filters: [Filter], numbered: [grain.Filter]) {
+proof fn filters_agree(
+  map: SubtotalMap,
+  key: [Id],
+  filters: [Filter],
+  numbered: [grouping.Filter],
+) {
   require numbered.size == filters.size
   require every at, filter in filters { map.is_numbered(filter, numbered[at]) }
   claim map.passes(key, filters)
@@ -132,7 +137,7 @@ proof fn tallies_agree(
   measure: Measure,
   by: [Str],
   filters: [Filter],
-  numbered: [grain.Filter],
+  numbered: [grouping.Filter],
 ) {
   spec hierarchies = map.cube.hierarchies
   spec details = map.cube.details
@@ -145,7 +150,7 @@ proof fn tallies_agree(
       == falls_in(entry.key, hierarchies, details.grain, totals.grain, numbered, group)
   }
 
-  claim map.tallies(row, measure, by, filters)
+  claim map.has_right_tally(row, measure, by, filters)
 
   prove totals.held(group, :sum(measure))
     == details.beneath(hierarchies, totals.grain, numbered, group, :sum(measure))
@@ -169,7 +174,7 @@ proof fn rows_answer(
   totals: Totals,
   by: [Str],
   filters: [Filter],
-  numbered: [grain.Filter],
+  numbered: [grouping.Filter],
 ) {
   spec hierarchies = map.cube.hierarchies
   spec details = map.cube.details
@@ -200,7 +205,9 @@ proof fn rows_answer(
       == details.beneath(hierarchies, totals.grain, numbered, groups[at].key, :entries)
     prove row.entries == entries.sum(entry => Int(map.counts_in(entry.key, row, by, filters)))
     prove row.entries > 0
-    prove every measure in 0..details.columns.size { map.tallies(row, measure, by, filters) } by {
+    prove every measure in 0..details.columns.size {
+      map.has_right_tally(row, measure, by, filters)
+    } by {
       tallies_agree(map, row, totals, groups[at].key, Measure(measure), by, filters, numbered)
     }
   }
@@ -222,7 +229,7 @@ proof fn source_is_best(
   wanted: Grain,
   by: [Str],
   filters: [Filter],
-  numbered: [grain.Filter],
+  numbered: [grouping.Filter],
 ) {
   require map.is_grain_of(wanted, by), numbered.size == filters.size
   require every at, filter in filters { map.is_numbered(filter, numbered[at]) }

@@ -213,14 +213,14 @@ pub fn Model.rows(self, by: [Text], filters: [Filter]) -> List<Group> fails Prob
 
   var rows = List<Group>()
   for labels, entries in passing.group_by(entry => by.map(level => @member_over(entry, level))) {
-    tallies = @measures.map(measure => tally_of(entries, measure))
+    tallies = @measures.map(measure => add_up(entries, measure))
     rows.push(Group { labels, entries: entries.size, tallies })
   }
 
   rows.sorted_by(row => row.labels)
 }
 
-fn tally_of(entries: [Entry], measure: Text) -> Tally {
+fn add_up(entries: [Entry], measure: Text) -> Tally {
   amounts = entries.filter_map(entry => entry.amounts.get(measure))
   var sum: i128 = 0
   for amount in amounts { sum += amount }

@@ -29,9 +29,7 @@ pub fn has_level(grain: Grain, level: Level) -> Bool {
 
 // Whether a table of the grain `stored` has the detail for a query's groups and for its filters.
 pub fn suffices(stored: Grain, grain: Grain, filters: [Filter]) -> Bool {
-  covers(stored, grain) and filters.all(filter => {
-    filter.level.dimension < stored.size and filter.level.depth <= stored[filter.level.dimension]
-  })
+  covers(stored, grain) and filters.all(filter => has_level(stored, filter.level))
 }
 
 // Makes a grain just fine enough to tell a level's members apart, unless it already is.
