@@ -17,6 +17,14 @@ pub type Grain = List<Depth>
 // Passes what's beneath any of these members.
 pub data Filter { level: Level, members: Set<Id> }
 
+// Passes just what's beneath one member.
+pub fn Filter.only(level: Level, member: Id) -> Filter {
+  claim result.level == level
+  claim every other: Id { result.members.has(other) == (other == member) }
+
+  Filter { level, members: Set.of([member]) }
+}
+
 // Whether a table of the grain `fine` has all the detail that one of the grain `coarse` has.
 pub fn covers(fine: Grain, coarse: Grain) -> Bool {
   fine.size == coarse.size and every dimension, depth in coarse { depth <= fine[dimension] }
@@ -163,10 +171,6 @@ pub spec fn falls_in(
   group: [Id],
 ) -> Bool {
   is_selected(hierarchies, key, from, filters) and lifted(hierarchies, key, from, to) == group
-}
-
-pub spec fn Filter.is_only(self, member: Id) -> Bool {
-  every other: Id { @members.has(other) == (other == member) }
 }
 
 // What `has_level` means.

@@ -561,19 +561,22 @@ pub proof fn shifting_keeps_sums(
   details: Totals,
   before: [Hierarchy],
   after: [Hierarchy],
-  filter: Filter,
+  level: Level,
   member: Id,
 ) {
+  spec filter = Filter.only(level, member)
+
   require has_single_entries(details), details.grain.size == before.size
-  require moves_only(before, after, filter.level, member), filter.members.has(member)
+  require moves_only(before, after, level, member)
   require summarizes(first, details, before, []), summarizes(moved, details, before, [filter])
   require can_answer(moved.grain, first.grain, [filter])
   require between.has_gained(first, before, moved, [], :minus)
   require last.has_gained(between, after, moved, [], :plus)
+
   claim summarizes(last, details, after, [])
 
   spec to = first.grain
-  moving_keeps_sums(moved, details, before, after, filter.level, member, [filter])
+  moving_keeps_sums(moved, details, before, after, level, member, [filter])
   prove every group: List<Id>, part: Part {
     last.held(group, part) == details.beneath(after, to, [], group, part)
   } by {
@@ -585,7 +588,7 @@ pub proof fn shifting_keeps_sums(
         == details.share(entry.key, after, to, [], group, part)
           - details.share(entry.key, after, to, [filter], group, part)
     } by {
-      key_stays(before, after, filter.level, member, entry.key, details.grain, to)
+      key_stays(before, after, level, member, entry.key, details.grain, to)
     }
   }
 }

@@ -15,8 +15,7 @@ pub fn Cube.move(edit self, level: Level, member: Id, parent: Id) {
   claim identical(@details, old @details)
 
   if @parent(level, member) == parent { return }
-  filter = Filter { level, members: Set.of([member]) }
-  moved = @amounts_to_shift(filter, member)
+  moved = @amounts_to_shift(level, member)
   prove every subtotal in @subtotals { holds_within(subtotal, 1) } by {
     summary_is_plausible(subtotal, @details, @hierarchies, [])
   }
@@ -36,7 +35,7 @@ pub fn Cube.move(edit self, level: Level, member: Id, parent: Id) {
         @details,
         old @hierarchies,
         @hierarchies,
-        filter,
+        level,
         member,
       )
     } else {
@@ -45,23 +44,20 @@ pub fn Cube.move(edit self, level: Level, member: Id, parent: Id) {
   }
 }
 
-// Totals what's beneath the member that a filter names, finely enough for each subtotal that its
-// move changes.
-fn Cube.amounts_to_shift(self, filter: Filter, member: Id) -> Totals {
-  proved require reaches(@details.grain, filter.level),
-    filter.level.depth > 0,
-    filter.is_only(member)
+// Totals what's beneath a member, finely enough for each subtotal that its move changes.
+fn Cube.amounts_to_shift(self, level: Level, member: Id) -> Totals {
+  spec filter = Filter.only(level, member)
+  proved require reaches(@details.grain, level), level.depth > 0
   claim never panics
   claim result.has_real_groups(@hierarchies) and is_plausible(result)
   claim result.columns.size == @measure_count()
   claim every subtotal in @subtotals {
-    if is_above(subtotal.grain, filter.level) {
+    if is_above(subtotal.grain, level) {
       summarizes(result, @details, @hierarchies, [filter])
         and can_answer(result.grain, subtotal.grain, [filter])
     }
   }
 
-  level = filter.level
   prove every subtotal in @subtotals { level.dimension < subtotal.grain.size }
   var needed = @grain_of([level])
   if not @subtotals.any(subtotal => is_above(subtotal.grain, level)) {
@@ -79,7 +75,7 @@ fn Cube.amounts_to_shift(self, filter: Filter, member: Id) -> Totals {
     if is_above(subtotal.grain, level) { refine_to(edit needed, subtotal.grain) }
   }
 
-  moved = @totals_beneath(needed, filter, member)
+  moved = @totals_beneath(needed, level, member)
   proof {
     details_are_plausible(@details)
     summary_is_plausible(moved, @details, @hierarchies, [filter])
@@ -93,17 +89,16 @@ const rows_per_dimension = 32
 
 // Gives what a query for one member would, from the same table. If the keys that the member could
 // have there are far fewer than the table's rows, it looks those up instead of reading every row.
-fn Cube.totals_beneath(self, grain: Grain, filter: Filter, member: Id) -> Totals {
-  proved require suffices(@details.grain, grain, [filter]),
-    filter.level.depth > 0,
-    filter.is_only(member)
+fn Cube.totals_beneath(self, grain: Grain, level: Level, member: Id) -> Totals {
+  proved require covers(@details.grain, grain), reaches(@details.grain, level), level.depth > 0
   claim result.grain == grain and result.has_real_groups(@hierarchies)
-  claim summarizes(result, @details, @hierarchies, [filter])
+  claim summarizes(result, @details, @hierarchies, [Filter.only(level, member)])
   claim never panics
 
+  filter = Filter.only(level, member)
   source = @source(grain, [filter])
   most = source.rows.size / (rows_per_dimension * grain.size)
-  keys = Keys.of_member(@hierarchies, source.grain, filter.level, member, most)
+  keys = Keys.of_member(@hierarchies, source.grain, level, member, most)
     else return @query(grain, [filter]).0
 
   proof stands_in(source, @details, @hierarchies, grain, [filter])
@@ -120,6 +115,7 @@ fn Cube.totals_beneath(self, grain: Grain, filter: Filter, member: Id) -> Totals
   totals
 }
 
+// Adds the moved amounts to each subtotal that groups above the level, or subtracts them.
 fn shift(
   edit subtotals: [Totals],
   hierarchies: [Hierarchy],
