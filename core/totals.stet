@@ -17,13 +17,13 @@ pub data Tally { sum: i128, count: Int }
 pub const nothing = Tally { sum: 0, count: 0 }
 
 internal fn Tally.plus(self, other: Tally) -> Tally {
-  proved require (@sum + other.sum).abs() < 1 << 127, (@count + other.count).abs() < 1 << 63
+  proved require has_room(self, other)
 
   Tally { sum: @sum + other.sum, count: @count + other.count }
 }
 
 internal fn Tally.negated(self) -> Tally {
-  proved require @sum > -(1 << 127), @count > -(1 << 63)
+  proved require fits_sum(@sum), fits_count(@count)
 
   Tally { sum: -@sum, count: -@count }
 }
@@ -166,8 +166,7 @@ internal fn Totals.add_all(
   claim @has_gained(old self, hierarchies, finer, filters, sign)
   claim never panics
 
-  var coarse = List<Id>()
-  var change = Change { entries: 0, tallies: List.filled(@columns.size, nothing) }
+  var scratch = Scratch.new(@columns.size)
   for at in 0..finer.rows.size {
     invariant every other: List<Id>, part: Part {
       @held(other, part)
@@ -180,13 +179,14 @@ internal fn Totals.add_all(
 
     group = finer.rows.key_at(at)
     if passes(hierarchies, group, finer.grain, filters) {
-      lift(hierarchies, group, finer.grain, @grain, edit coarse)
-      finer.read_row(at, sign, edit change)
-      prove every part: Part { fits_in_row(@held(coarse, part) + change.get(part), part) } by {
+      spec coarse = lifted(hierarchies, group, finer.grain, @grain)
+      prove every part: Part {
+        fits_in_row(@held(coarse, part) + signed(sign, finer.held(group, part)), part)
+      } by {
         scan_is_within(finer, at, hierarchies, @grain, filters, coarse, part)
       }
 
-      @add(coarse, change)
+      @add_row(hierarchies, finer, at, sign, edit scratch)
     }
   }
 }
@@ -203,11 +203,10 @@ internal fn Totals.total_keys(self, hierarchies: [Hierarchy], keys: Keys, to: Gr
   claim never panics
 
   var totals = Totals.new(to, @columns.size)
-  var key = List<Id>(), coarse = List<Id>()
-  var change = Change { entries: 0, tallies: List.filled(@columns.size, nothing) }
+  var key = List<Id>(), scratch = Scratch.new(@columns.size)
   for number in 0..keys.count {
     invariant totals.grain == to and totals.columns.size == @columns.size
-    invariant change.tallies.size == @columns.size
+    invariant scratch.change.tallies.size == @columns.size
     invariant every group: List<Id>, part: Part {
       totals.held(group, part) == @beneath_keys(hierarchies, keys, number, to, group, part)
     }
@@ -222,22 +221,61 @@ internal fn Totals.total_keys(self, hierarchies: [Hierarchy], keys: Keys, to: Gr
     }
 
     at = @rows.position(key) else continue
-    lift(hierarchies, key, @grain, to, edit coarse)
-    @read_row(at, :plus, edit change)
+    spec coarse = lifted(hierarchies, key, @grain, to)
     prove every part: Part {
-      fits_in_row(totals.held(coarse, part) + change.get(part), part)
+      fits_in_row(totals.held(coarse, part) + @held(key, part), part)
     } by {
       lookups_are_within(self, hierarchies, keys, number + 1, to, coarse, part)
     }
 
-    totals.add(coarse, change)
+    totals.add_row(hierarchies, self, at, :plus, edit scratch)
   }
 
   totals
 }
 
-// Overwrites `change` with what adds a row, or subtracts it. The caller provides it, so that a scan
-// doesn't allocate one for each row.
+// The lists that `add_row` overwrites. A loop keeps them, so as not to allocate for each row.
+data Scratch { group: List<Id>, change: Change }
+
+fn Scratch.new(measure_count: Size) -> Scratch {
+  Scratch { group: [], change: Change { entries: 0, tallies: List.filled(measure_count, nothing) } }
+}
+
+// Adds one row of a finer table to the group that holds it, or subtracts it.
+fn Totals.add_row(
+  edit self,
+  hierarchies: [Hierarchy],
+  finer: Totals,
+  at: Size,
+  sign: Sign,
+  edit scratch: Scratch,
+) {
+  proved require at < finer.rows.size, finer.has_real_groups(hierarchies), is_plausible(finer)
+  proved require covers(finer.grain, @grain), finer.columns.size == @columns.size
+  proved require scratch.change.tallies.size == @columns.size
+
+  spec key = finer.rows.key_at(at)
+  spec group = lifted(hierarchies, key, finer.grain, old @grain)
+  proved require every part: Part {
+    fits_in_row(@held(group, part) + signed(sign, finer.held(key, part)), part)
+  }
+
+  claim @grain == old @grain and @columns.size == old @columns.size
+  claim scratch.change.tallies.size == @columns.size
+  claim every other: List<Id>, part: Part {
+    @held(other, part)
+      == (old self).held(other, part)
+        + if other == group { signed(sign, finer.held(key, part)) } else { 0 }
+  }
+
+  claim never panics
+
+  lift(hierarchies, finer.rows.key_at(at), finer.grain, @grain, edit scratch.group)
+  finer.read_row(at, sign, edit scratch.change)
+  @add(scratch.group, scratch.change)
+}
+
+// Overwrites `change` with what adds a row, or subtracts it.
 fn Totals.read_row(self, at: Size, sign: Sign, edit change: Change) {
   proved require at < @rows.size, change.tallies.size == @columns.size, is_plausible(self)
   claim change.tallies.size == @columns.size
@@ -251,8 +289,8 @@ fn Totals.read_row(self, at: Size, sign: Sign, edit change: Change) {
   prove is_within(@held(group, :entries), :entries, max_entries)
   prove every measure, column in @columns {
     column[at] == @tally(group, measure)
-      and column[at].sum > -(1 << 127)
-      and column[at].count > -(1 << 63)
+      and fits_sum(column[at].sum)
+      and fits_count(column[at].count)
   } by {
     prove is_within(@held(group, :sum(measure)), :sum(measure), max_entries)
     prove is_within(@held(group, :count(measure)), :count(measure), max_entries)
@@ -350,9 +388,15 @@ pub spec fn Change.get(self, part: Part) -> Int {
   }
 }
 
+// A sum is an i128 and a count is an Int. Neither may be its type's lowest number, which couldn't
+// be negated.
+spec fn fits_sum(number: Int) -> Bool { number.abs() < 1 << 127 }
+
+spec fn fits_count(number: Int) -> Bool { number.abs() < 1 << 63 }
+
 // A row has room for this number.
 spec fn fits_in_row(number: Int, part: Part) -> Bool {
-  if part is :sum(_) { number.abs() < 1 << 127 } else { number.abs() < 1 << 63 }
+  if part is :sum(_) { fits_sum(number) } else { fits_count(number) }
 }
 
 pub spec fn signed(sign: Sign, number: Int) -> Int {
@@ -383,8 +427,7 @@ spec fn tally_in(
 }
 
 spec fn has_room(tally: Tally, change: Tally) -> Bool {
-  -(1 << 127) < tally.sum + change.sum < 1 << 127
-    and -(1 << 63) < tally.count + change.count < 1 << 63
+  fits_sum(tally.sum + change.sum) and fits_count(tally.count + change.count)
 }
 
 spec fn is_sum(total: Tally, tally: Tally, change: Tally) -> Bool {
@@ -492,7 +535,8 @@ pub spec fn Totals.beneath_keys(
   })
 }
 
-// What the row of one key adds to that sum.
+// What the row of one key adds to a group of the grain `to`. That's 0 unless it passes the filters
+// and is beneath the group.
 pub spec fn Totals.share(
   self,
   key: [Id],
