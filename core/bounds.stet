@@ -2,7 +2,6 @@
 
 import ./grouping { Filter, lifted }
 import ./hierarchy { Depth, Hierarchy, Id, root }
-import ./keys { Keys }
 import ./summary {
   can_answer, groups_are_real, has_single_amounts, has_single_entries, rolls_up,
   rows_follow_entries, summarizes,
@@ -32,7 +31,7 @@ pub spec fn is_plausible(totals: Totals) -> Bool {
   }) and totals.rows.entry_list().sum(row => row.value) <= max_entries
 }
 
-proof fn sum_is_within<T: Exact>(
+internal proof fn sum_is_within<T: Exact>(
   rows: [T],
   part: Part,
   number: fn(T) -> Int,
@@ -65,31 +64,6 @@ pub proof fn scan_is_within(
     rows[..count],
     part,
     row => totals.share(row.key, hierarchies, to, filters, group, part),
-    row => row.value,
-  )
-}
-
-// And nor do the rows that some lookups find.
-pub proof fn lookups_are_within(
-  totals: Totals,
-  hierarchies: [Hierarchy],
-  keys: Keys,
-  count: Int,
-  to: [Depth],
-  group: [Id],
-  part: Part,
-) {
-  require is_plausible(totals)
-  claim is_within(totals.beneath_keys(hierarchies, keys, count, to, group, part), part, max_entries)
-
-  sum_is_within(
-    totals.rows.entry_list(),
-    part,
-    row => if keys.is_among_first(count, row.key) {
-      totals.share(row.key, hierarchies, to, [], group, part)
-    } else {
-      0
-    },
     row => row.value,
   )
 }

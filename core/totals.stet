@@ -1,11 +1,8 @@
 // A table of totals by group. The detailed entries are one too, with an entry in each group.
 
-import ./bounds {
-  holds_within, is_plausible, is_within, lookups_are_within, max_entries, scan_is_within,
-}
+import ./bounds { holds_within, is_plausible, is_within, max_entries, scan_is_within }
 import ./grouping { Filter, Grain, covers, falls_in, is_key, lift, lifted, passes, reaches }
 import ./hierarchy { Depth, Hierarchy, Id }
-import ./keys { Keys }
 
 // A measure's position among the map's measures.
 pub type Measure = Size
@@ -191,58 +188,15 @@ internal fn Totals.add_all(
   }
 }
 
-// Totals the rows that have one of these keys, in the groups of a grain. It looks the keys up, and
-// reads no other row.
-internal fn Totals.total_keys(self, hierarchies: [Hierarchy], keys: Keys, to: Grain) -> Totals {
-  proved require @has_real_groups(hierarchies), covers(@grain, to), is_plausible(self)
-  claim result.grain == to and result.columns.size == @columns.size
-  claim every group: List<Id>, part: Part {
-    result.held(group, part) == @beneath_keys(hierarchies, keys, keys.count, to, group, part)
-  }
-
-  claim never panics
-
-  var totals = Totals.new(to, @columns.size)
-  var key = List<Id>(), scratch = Scratch.new(@columns.size)
-  for number in 0..keys.count {
-    invariant totals.grain == to and totals.columns.size == @columns.size
-    invariant scratch.change.tallies.size == @columns.size
-    invariant every group: List<Id>, part: Part {
-      totals.held(group, part) == @beneath_keys(hierarchies, keys, number, to, group, part)
-    }
-
-    keys.write(number, edit key)
-    prove every group: List<Id>, part: Part {
-      @beneath_keys(hierarchies, keys, number + 1, to, group, part)
-        == @beneath_keys(hierarchies, keys, number, to, group, part)
-          + @share(key, hierarchies, to, [], group, part)
-    } by {
-      one_more_key(self, hierarchies, keys, number, key, to, group, part)
-    }
-
-    at = @rows.position(key) else continue
-    spec coarse = lifted(hierarchies, key, @grain, to)
-    prove every part: Part {
-      fits_in_row(totals.held(coarse, part) + @held(key, part), part)
-    } by {
-      lookups_are_within(self, hierarchies, keys, number + 1, to, coarse, part)
-    }
-
-    totals.add_row(hierarchies, self, at, :plus, edit scratch)
-  }
-
-  totals
-}
-
 // The lists that `add_row` overwrites. A loop keeps them, so as not to allocate for each row.
-data Scratch { group: List<Id>, change: Change }
+internal data Scratch { group: List<Id>, change: Change }
 
-fn Scratch.new(measure_count: Size) -> Scratch {
+internal fn Scratch.new(measure_count: Size) -> Scratch {
   Scratch { group: [], change: Change { entries: 0, tallies: List.filled(measure_count, nothing) } }
 }
 
 // Adds one row of a finer table to the group that holds it, or subtracts it.
-fn Totals.add_row(
+internal fn Totals.add_row(
   edit self,
   hierarchies: [Hierarchy],
   finer: Totals,
@@ -395,7 +349,7 @@ spec fn fits_sum(number: Int) -> Bool { number.abs() < 1 << 127 }
 spec fn fits_count(number: Int) -> Bool { number.abs() < 1 << 63 }
 
 // A row has room for this number.
-spec fn fits_in_row(number: Int, part: Part) -> Bool {
+pub spec fn fits_in_row(number: Int, part: Part) -> Bool {
   if part is :sum(_) { fits_sum(number) } else { fits_count(number) }
 }
 
@@ -516,25 +470,6 @@ pub spec fn Totals.beneath(
   @rows.entry_list().sum(row => @share(row.key, hierarchies, to, filters, group, part))
 }
 
-// The same sum, of just the rows that have one of the first `count` keys.
-pub spec fn Totals.beneath_keys(
-  self,
-  hierarchies: [Hierarchy],
-  keys: Keys,
-  count: Int,
-  to: [Depth],
-  group: [Id],
-  part: Part,
-) -> Int {
-  @rows.entry_list().sum(row => {
-    if keys.is_among_first(count, row.key) {
-      @share(row.key, hierarchies, to, [], group, part)
-    } else {
-      0
-    }
-  })
-}
-
 // What the row of one key adds to a group of the grain `to`. That's 0 unless it passes the filters
 // and is beneath the group.
 pub spec fn Totals.share(
@@ -590,24 +525,4 @@ proof fn one_row_differs(
       0
     },
   )
-}
-
-proof fn one_more_key(
-  totals: Totals,
-  hierarchies: [Hierarchy],
-  keys: Keys,
-  number: Int,
-  key: [Id],
-  to: [Depth],
-  group: [Id],
-  part: Part,
-) {
-  require keys.has(key),
-    every other: List<Id> {
-      if keys.has(other) { (keys.number_of(other) == number) == (other == key) }
-    }
-
-  claim totals.beneath_keys(hierarchies, keys, number + 1, to, group, part)
-    == totals.beneath_keys(hierarchies, keys, number, to, group, part)
-      + totals.share(key, hierarchies, to, [], group, part)
 }

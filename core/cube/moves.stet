@@ -1,4 +1,5 @@
-// Moving a member to a new parent, along with its amounts.
+// Moving a member to a new parent, along with its amounts. To find those, it either scans a table
+// as a query does, or looks the member's keys up in it (core/keys.stet).
 
 part of cube
 
@@ -102,7 +103,7 @@ fn Cube.totals_beneath(self, grain: Grain, level: Level, member: Id) -> Totals {
     else return @query(grain, [filter]).0
 
   proof stands_in(source, @details, @hierarchies, grain, [filter])
-  totals = source.total_keys(@hierarchies, keys, grain)
+  totals = keys.total_rows(@hierarchies, source, grain)
   prove every key, _ in source.rows {
     keys.is_among_first(keys.count, key) == is_selected(@hierarchies, key, source.grain, [filter])
   }
