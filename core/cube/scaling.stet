@@ -119,6 +119,10 @@ fn smallest_covering(subtotals: [Totals], positions: [Size], grain: Grain) -> re
 }
 
 // Lists the subtotals' positions, so that each comes after all those that are finer than it.
+//
+// Lists are compared at the first place where they differ. A finer grain is at least as deep in
+// every dimension, so at that place it's the deeper one, and it's the greater list. If neither of
+// two grains is finer, neither table can be added up from the other, so any order will do.
 fn finest_first(subtotals: [Totals]) -> List<Size> {
   claim every at in result { at < subtotals.size }
   claim every at in 0..subtotals.size { result.has(Size(at)) }
