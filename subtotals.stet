@@ -1,9 +1,13 @@
 // A map keyed by several hierarchical dimensions, which keeps chosen subtotals up to date and
 // answers each query from the smallest table that can.
+//
+// This file has the public calls. arguments.stet turns the names that they're given into numbers,
+// core/cube.stet works on those, and answering.stet turns its totals back into names. The words
+// that the claims use are in meaning.stet and refusals.stet.
 
 pub module
 
-part meaning, refusals, proofs/queries
+part arguments, answering, meaning, refusals, proofs/queries
 
 import ./answer
 import ./catalog { Catalog, are_valid, blames_dimensions, name_in }
@@ -496,23 +500,6 @@ pub fn SubtotalMap.clear_amounts(edit self, key: [Str], measures: [Str]) fails P
   @cube.put(ids, entry)
 }
 
-fn SubtotalMap.ids_of(self, key: [Str]) -> List<Id> fails Problem {
-  claim succeeds == @names.knows_key(key)
-  claim if fails problem { @names.blames_key(problem, key) }
-  claim if succeeds {
-    @names.spells(result, key) and is_key(@cube.hierarchies, result, @cube.details.grain)
-  }
-
-  claim never panics
-
-  ids = @names.key(key)
-  prove every dimension, depth in @cube.details.grain {
-    ids[dimension] < @names.member_count(Level { dimension, depth })
-  }
-
-  ids
-}
-
 // Starts to keep the subtotals for a combination of levels, such as ["country", "month"]. Any other
 // dimension is totaled as a whole. Returns false if that table is stored already.
 pub fn SubtotalMap.keep(edit self, levels: [Str]) -> ignorable Bool fails Problem {
@@ -597,98 +584,4 @@ pub fn SubtotalMap.query(self, by: [Str], filters: [Filter] = []) -> Answer fail
   proof rows_answer(self, rows, totals, by, filters, numbered)
   proof rows_are_distinct(self, rows, totals, by)
   Answer.new(rows, @describe(source), @measures())
-}
-
-// An importer's proof that it never panics needs this `proved require` (test/importer.sh), which
-// the cube's own method can't have, since it's `pub`.
-fn SubtotalMap.totals_of(self, wanted: Grain, filters: [grouping.Filter]) -> (Totals, read Totals) {
-  proved require grouping.suffices(@cube.details.grain, wanted, filters)
-
-  @cube.query(wanted, filters)
-}
-
-fn SubtotalMap.rows_of(self, totals: Totals, levels: [Level]) -> List<Row> {
-  proved require totals.has_real_groups(@cube.hierarchies), totals.columns.size > 0
-  proved require every level in levels { @names.has_level(level) and reaches(totals.grain, level) }
-  claim result.size == totals.rows.size and every at, entry in totals.rows.entry_list() {
-    has_totals(result[at], totals, entry.key)
-      and @are_over(result[at].labels, levels, entry.key, totals.grain)
-  }
-
-  claim never panics
-
-  List.filled_by(totals.rows.size, at => {
-    row_at(totals, at, @labels(totals.rows.key_at(at), totals.grain, levels))
-  })
-}
-
-fn row_at(totals: Totals, at: Size, take labels: List<Text>) -> Row {
-  proved require at < totals.rows.size, totals.columns.size > 0
-  claim result.labels == old labels and has_totals(result, totals, totals.rows.key_at(at))
-  claim never panics
-
-  entries = totals.rows.value_at(at)
-  main = totals.columns[main_measure][at]
-  Row {
-    labels,
-    sum: main.sum,
-    entries,
-    main_count: if main.count == entries { none } else { main.count },
-    others: totals.columns[1..].map(column => column[at]),
-  }
-}
-
-fn SubtotalMap.labels(self, group: [Id], grain: Grain, levels: [Level]) -> List<Text> {
-  proved require is_key(@cube.hierarchies, group, grain)
-  proved require every level in levels { @names.has_level(level) and reaches(grain, level) }
-  claim @are_over(result, levels, group, grain)
-  claim never panics
-
-  levels.map(level => @label(group, grain, level))
-}
-
-fn SubtotalMap.grain_of(self, levels: [Str]) -> Grain fails Problem {
-  claim succeeds == @knows_levels(levels)
-  claim if fails problem { @blames_levels(problem, levels) }
-  claim if succeeds {
-    @is_grain_of(result, levels) and covers(@cube.details.grain, result)
-  }
-
-  claim never panics
-
-  @cube.grain_of(levels.map(name => @names.level(name)))
-}
-
-fn SubtotalMap.label(self, group: [Id], grain: Grain, level: Level) -> Text {
-  proved require is_key(@cube.hierarchies, group, grain), reaches(grain, level)
-  proved require @names.has_level(level)
-  claim @names.id_of(level, result)
-    == member_over(@cube.hierarchies, group, grain, level.dimension, level.depth)
-  claim never panics
-
-  @names.member_name(level, @cube.member_at(group, grain, level))
-}
-
-fn SubtotalMap.describe(self, stored: Totals) -> StoredTable {
-  proved require covers(@cube.details.grain, stored.grain)
-  claim @describes(result, stored)
-  claim never panics
-
-  var levels = List<Text>()
-  for dimension, depth in stored.grain {
-    if depth > 0 { levels.push(@names.level_name(Level { dimension, depth })) }
-  }
-
-  is_detailed = stored.grain == @cube.details.grain
-  StoredTable { levels, row_count: stored.rows.size, is_detailed }
-}
-
-fn SubtotalMap.numbered(self, filter: Filter) -> grouping.Filter fails Problem {
-  claim succeeds == @knows_filter(filter)
-  claim if fails problem { @blames_filter(problem, filter) }
-  claim if succeeds { @is_numbered(filter, result) }
-  claim never panics
-
-  level = @names.level(filter.level)
-  grouping.Filter { level, members: Set.of(filter.members.map(name => @names.member(level, name))) }
 }
