@@ -266,14 +266,6 @@ spec fn SubtotalMap.differs_only_in(self, before: SubtotalMap, measures: [Str]) 
   }
 }
 
-// The list has a key's amount of each measure, apart from these.
-spec fn SubtotalMap.agrees_except(self, key: [Id], amounts: [Int?], measures: [Measure]) -> Bool {
-  amounts.size == @cube.measure_count() and every measure in 0..amounts.size {
-    (any each in measures { each == measure })
-      or amounts[measure] == @cube.details.amount(key, measure)
-  }
-}
-
 // Two keys that are spelled differently never share an entry.
 pub proof fn keys_are_distinct(map: SubtotalMap, ids: [Id], key: [Str], other: [Str]) {
   require map.names.spells(ids, key), map.names.spells(ids, other)

@@ -7,7 +7,7 @@
 
 pub module
 
-part arguments, answering, meaning, refusals, proofs/queries
+part arguments, answering, editing, meaning, refusals, proofs/queries
 
 import ./answer
 import ./catalog { Catalog, are_valid, blames_dimensions, name_in }
@@ -348,10 +348,7 @@ pub fn SubtotalMap.set(edit self, key: [Str], amount: Int) fails Problem {
   claim never panics
   claim terminates
 
-  ids = @ids_of(key)
-  var amounts = @cube.amounts(ids)
-  amounts[main_measure] = amount
-  @cube.put(ids, amounts)
+  @edit_entry(@ids_of(key), [main_measure], :set([(unnamed, amount)]))
 }
 
 // Adds to the main amount under a key, which starts from zero if it's missing.
@@ -372,10 +369,9 @@ pub fn SubtotalMap.add(edit self, key: [Str], amount: Int) fails Problem {
   claim terminates
 
   ids = @ids_of(key)
-  var amounts = @cube.amounts(ids)
-  sum = (amounts[main_measure] else 0).checked_add(amount) else fail Problem.amount_out_of_range
-  amounts[main_measure] = sum
-  @cube.put(ids, amounts)
+  @edit_entry(ids, [main_measure], :add([(unnamed, amount)])) catch _ {
+    fail Problem.amount_out_of_range
+  }
 }
 
 // Removes a key's whole entry. Returns its main amount, or none if that was missing.
@@ -424,15 +420,7 @@ pub fn SubtotalMap.set_amounts(edit self, key: [Str], amounts: [(Str, Int)]) fai
 
   ids = @ids_of(key)
   measures = @measure_names.find_all(amounts.map(each => each.0))
-  var entry = @cube.amounts(ids)
-  for at, measure in measures {
-    invariant @agrees_except(ids, entry, measures[..at])
-    invariant every done in 0..at { entry[measures[done]] == amounts[done].1 }
-
-    entry[measure] = amounts[at].1
-  }
-
-  @cube.put(ids, entry)
+  @edit_entry(ids, measures, :set(amounts))
 }
 
 // Adds to some of a key's amounts. One that's missing starts from zero.
@@ -459,20 +447,7 @@ pub fn SubtotalMap.add_amounts(edit self, key: [Str], amounts: [(Str, Int)]) fai
 
   ids = @ids_of(key)
   measures = @measure_names.find_all(amounts.map(each => each.0))
-  var entry = @cube.amounts(ids)
-  for at, measure in measures {
-    invariant @agrees_except(ids, entry, measures[..at])
-    invariant every done in 0..at {
-      entry[measures[done]] == (@amount(ids, amounts[done].0) else 0) + amounts[done].1
-    }
-
-    (name, amount) = amounts[at]
-    prove entry[measure] == @amount(ids, name)
-    sum = (entry[measure] else 0).checked_add(amount) else fail Problem.measure_out_of_range(name)
-    entry[measure] = sum
-  }
-
-  @cube.put(ids, entry)
+  @edit_entry(ids, measures, :add(amounts))
 }
 
 // Makes some of a key's amounts missing, if they aren't already. Its entry goes with its last one.
@@ -487,17 +462,7 @@ pub fn SubtotalMap.clear_amounts(edit self, key: [Str], measures: [Str]) fails P
   claim never panics
   claim terminates
 
-  ids = @ids_of(key)
-  cleared = @measure_names.find_all(measures)
-  var entry = @cube.amounts(ids)
-  for at, measure in cleared {
-    invariant @agrees_except(ids, entry, cleared[..at])
-    invariant every done in 0..at { entry[cleared[done]] is none }
-
-    entry[measure] = none
-  }
-
-  @cube.put(ids, entry)
+  @edit_entry(@ids_of(key), @measure_names.find_all(measures), :clear)
 }
 
 // Starts to keep the subtotals for a combination of levels, such as ["country", "month"]. Any other
