@@ -180,7 +180,7 @@ internal fn Totals.add_all(
       prove every part: Part {
         fits_in_row(@held(coarse, part) + signed(sign, finer.held(group, part)), part)
       } by {
-        scan_is_within(finer, at, hierarchies, @grain, filters, coarse, part)
+        scan_is_within(finer, at + 1, hierarchies, @grain, filters, coarse, part)
       }
 
       @add_row(hierarchies, finer, at, sign, edit scratch)
@@ -196,7 +196,7 @@ internal fn Scratch.new(measure_count: Size) -> Scratch {
 }
 
 // Adds one row of a finer table to the group that holds it, or subtracts it.
-internal fn Totals.add_row(
+internal inline fn Totals.add_row(
   edit self,
   hierarchies: [Hierarchy],
   finer: Totals,
