@@ -126,7 +126,6 @@ pub proof fn stands_in(
       == details.beneath(hierarchies, to, filters, group, part)
   }
 
-  details_are_plausible(details)
   if not identical(source, details) {
     groups_are_real(source, details, hierarchies, [])
     summary_is_plausible(source, details, hierarchies, [])

@@ -17,8 +17,8 @@ import ./summary {
   adding_keeps_sums, can_answer, dropping_keeps_sums, entries_stay_single, entry_part,
   groups_are_real, has_no_empty_entries, has_no_more_rows, has_occupied_groups, has_single_amounts,
   has_single_entries, moves_only, moving_keeps_sums, new_sums_mend, rolls_up, rows_are_ready,
-  rows_follow_entries, scaling_keeps_entries, scaling_keeps_the_rest, shifting_keeps_sums,
-  summarizes, summarizes_but_sums, widening_keeps_sums,
+  rows_follow_entries, scaling_keeps_the_rest, shifting_keeps_sums, summarizes, summarizes_but_sums,
+  widening_keeps_sums,
 }
 import ./totals { Change, Measure, Part, Sign, Tally, Totals, nothing }
 

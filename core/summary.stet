@@ -134,10 +134,6 @@ pub proof fn rows_follow_entries(
   prove every group: List<Id>, measure: Measure {
     if totals.held(group, :entries) == 0 { totals.tally(group, measure) == nothing }
   } by {
-    prove every key, _ in details.rows {
-      not falls_in(key, hierarchies, details.grain, totals.grain, filters, group)
-    }
-
     prove totals.held(group, :sum(measure)) == 0
     prove totals.held(group, :count(measure)) == 0
   }
@@ -361,8 +357,6 @@ pub proof fn widening_keeps_sums(
 
   prove every group: List<Id>, part: Part {
     wider.held(group, part) == wider_details.beneath(hierarchies, wider.grain, [], group, part)
-  } by {
-    prove every key: List<Id> { wider_details.held(key, part) == details.held(key, part) }
   }
 }
 
@@ -396,26 +390,6 @@ spec fn part_before(part: Part, dropped: Measure) -> Part {
     :sum(measure) => :sum(Measure.of(measure + Int(measure >= dropped)) else measure)
     :count(measure) => :count(Measure.of(measure + Int(measure >= dropped)) else measure)
   }
-}
-
-// Scaling a measure's sums leaves a table of detailed entries, which holds the same measures.
-pub proof fn scaling_keeps_entries(
-  before: Totals,
-  after: Totals,
-  scaled: Measure,
-  fraction: Fraction,
-) {
-  require has_single_amounts(before), has_no_empty_entries(before)
-  require after.differs_only_in_sums(before, scaled)
-  require every key: List<Id> {
-    if before.amount(key, scaled) is some(amount) {
-      fraction.fits(amount) and after.tally(key, scaled).sum == fraction.rounded(amount)
-    } else {
-      after.tally(key, scaled).sum == 0
-    }
-  }
-
-  claim has_single_amounts(after) and has_no_empty_entries(after)
 }
 
 // Changing one measure's amounts puts nothing out of date but that measure's sums.
@@ -459,26 +433,13 @@ pub proof fn new_sums_mend(
 
 // A table that counts the entries of a finer one has a row for each of them to be added to.
 pub proof fn rows_are_ready(totals: Totals, finer: Totals, hierarchies: [Hierarchy]) {
-  require every _, entries in finer.rows { entries > 0 }
+  require hierarchies.size <= Size.max_items(), every _, entries in finer.rows { entries > 0 }
   require every group: List<Id> {
     totals.held(group, :entries) == finer.beneath(hierarchies, totals.grain, [], group, :entries)
   }
 
   claim every key, _ in finer.rows {
     totals.rows.has(lifted(hierarchies, key, finer.grain, totals.grain))
-  }
-
-  // The package's own proof can do without this step, but an importer's can't.
-  prove every row in finer.rows.entry_list() {
-    totals.held(lifted(hierarchies, row.key, finer.grain, totals.grain), :entries) > 0
-  } by {
-    spec group = lifted(hierarchies, row.key, finer.grain, totals.grain)
-    prove finer.share(row.key, hierarchies, totals.grain, [], group, :entries) > 0
-    prove every other in finer.rows.entry_list() {
-      finer.share(other.key, hierarchies, totals.grain, [], group, :entries) >= 0
-    }
-
-    prove finer.beneath(hierarchies, totals.grain, [], group, :entries) > 0
   }
 }
 

@@ -90,8 +90,6 @@ fn Cube.remove_entries_with_only(edit self, measure: Measure) {
   missing = List<Int?>.filled(@measure_count(), none)
   keys = @keys_with_only(measure)
   for at, key in keys {
-    invariant identical(@hierarchies, old @hierarchies) and @details.grain == old @details.grain
-    invariant @measure_count() == (old self).measure_count() and @kept() == (old self).kept()
     invariant every each: List<Id>, other: Measure {
       @details.amount(each, other)
         == if keys[..at].has(each) { none } else { (old @details).amount(each, other) }

@@ -27,7 +27,6 @@ pub fn Cube.scale(edit self, measure: Measure, fraction: Fraction) -> Bool {
 
   // Rounded amounts needn't add up to their rounded sum, so a subtotal can't be scaled itself.
   @details.set_sums(measure, sums)
-  proof scaling_keeps_entries(old @details, @details, measure, fraction)
   prove every subtotal in @subtotals {
     summarizes_but_sums(subtotal, @details, @hierarchies, measure)
   } by {
