@@ -97,6 +97,13 @@ fn Cube.remove_entries_with_only(edit self, measure: Measure) {
 
     @put(key, missing)
   }
+
+  // Without these steps, the package's proof and each importer's take a long search.
+  prove every key, _ in @details.rows { @holds_another(key, measure) } by {
+    prove any other in 0..@measure_count() { @details.amount(key, other) is not none }
+    prove not keys.has(key) and (old @details).rows.has(key)
+    prove (old self).holds_another(key, measure)
+  }
 }
 
 // Lists the keys of the entries that hold no measure but this one.
