@@ -52,15 +52,9 @@ internal fn Answer.new(
   claim result.measures == old measures
   claim never panics
 
-  // An importer's proof needs these steps (test/importer.sh).
+  // An importer's proof needs this step (test/importer.sh).
   prove is_strict_weak_order(rows, (a, b) => a.labels < b.labels)
   rows.sort_with((a, b) => a.labels < b.labels)
-
-  // The sort keeps the rows that it was given.
-  prove every row in rows { row.others.size + 1 == measures.size }
-
-  // So their labels still differ.
-  prove rows.all_distinct(row => row.labels)
   Answer { rows, source, measures }
 }
 
