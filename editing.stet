@@ -80,10 +80,10 @@ spec fn Edit.can_apply(self, at: Int, stored: Int?) -> Bool {
   Int.min_value() <= (@applied(at, stored) else 0) <= Int.max_value()
 }
 
-// The list has a key's amount of each measure, apart from these.
-spec fn SubtotalMap.agrees_except(self, key: [Id], amounts: [Int?], measures: [Measure]) -> Bool {
-  amounts.size == @cube.measure_count() and every measure in 0..amounts.size {
+// The entry has the key's stored amount of each measure, apart from these.
+spec fn SubtotalMap.agrees_except(self, ids: [Id], entry: [Int?], measures: [Measure]) -> Bool {
+  entry.size == @cube.measure_count() and every measure in 0..entry.size {
     (any each in measures { each == measure })
-      or amounts[measure] == @cube.details.amount(key, measure)
+      or entry[measure] == @cube.details.amount(ids, measure)
   }
 }
