@@ -15,11 +15,6 @@
 7. A call that breaks no rule is accepted, and one that's refused changes nothing. No call panics.
 
 ## Other rules
-- A table can answer a query if, in each dimension, it's at least as fine as every level that the
-  query groups or filters by. Which members a filter names makes no difference.
-- If tables tie for the fewest rows, a subtotal is used before the detailed entries, and the
-  subtotal that was kept first before a later one.
-- If `keep` or `discard` is given several levels of one dimension, the finest counts.
 - A query that no entry passes has no rows, even if it groups by nothing. No entry passes a filter
   that has no members.
 - An answer keeps the measures that the map had when it was queried. Looking up any other is

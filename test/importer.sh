@@ -5,8 +5,8 @@
 set -eu
 
 package=$PWD
-program=$(mktemp -d)
-trap 'rm -rf "$program"' EXIT
+folder=$(mktemp -d)
+trap 'rm -rf "$folder"' EXIT
 
 # Makes the README's first or second example the program.
 use_example() {
@@ -14,14 +14,15 @@ use_example() {
     "$package/README.md" > src/main.stet
 }
 
-mkdir "$program/src"
-cp package.stet "$program"
-cd "$program"
-use_example 2
+# These are the README's own commands.
+cd "$folder"
+stet new dashboard tool empty
+cd dashboard
 stet add "$package" local/subtotals
-test "$(stet run src/main.stet)" = "cost 25 over 1"
+use_example 2
+test "$(stet run)" = "cost 25 over 1"
 use_example 1
-test "$(stet run src/main.stet)" = "Belgium: 190
+test "$(stet run)" = "Belgium: 190
 from country and month"
 stet prove
 
