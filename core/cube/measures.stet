@@ -102,7 +102,6 @@ fn Cube.remove_entries_with_only(edit self, measure: Measure) {
   prove every key, _ in @details.rows { @holds_another(key, measure) } by {
     prove any other in 0..@measure_count() { @details.amount(key, other) is not none }
     prove not keys.has(key) and (old @details).rows.has(key)
-    prove (old self).holds_another(key, measure)
   }
 }
 
